@@ -1,0 +1,158 @@
+// Works out which cells one scan hits and which it passes through.
+//
+// Beams set bits, so a cell that many of them reach is still marked once. A beam is drawn as one
+// run of bits for each row that it crosses. A steep beam would cross many rows, so it's drawn with
+// x and y swapped into a second bitmap, which is transposed at the end.
+import ./grid {
+  Bitmap, Cell, Point, TileKey, blank, is_blank, offset_in_tile, tile_bits, tile_side, unit_bits,
+  units_per_cell,
+}
+
+// The cells of one tile that a scan changes. No cell is in both bitmaps, and they aren't both
+// blank.
+pub data Patch { tile: TileKey, hits: Bitmap, passes: Bitmap }
+
+type Marks { hits: Bitmap = blank, flat_passes: Bitmap = blank, steep_passes: Bitmap = blank }
+
+type Sketch { tiles: Map<TileKey, Marks> = Map() }
+
+// Returns a patch for each tile that's touched by the beams from `origin` to each of `ends`.
+pub fn trace(origin: Point, ends: [Point]) -> List<Patch> {
+  var sketch = Sketch {}
+  for end in ends {
+    sketch.mark_hit(hit_cell(origin, end))
+    if (end.y - origin.y).abs() > (end.x - origin.x).abs() {
+      sketch.mark_passes(swapped(origin), swapped(end), true)
+    } else {
+      sketch.mark_passes(origin, end, false)
+    }
+  }
+
+  var patches = List<Patch>()
+  patches.reserve(sketch.tiles.size)
+  for tile, marks in sketch.tiles {
+    passes = passes_without_hits(marks)
+    if is_blank(passes) and is_blank(marks.hits) { continue }
+    patches.push(Patch { tile, hits: marks.hits, passes })
+  }
+
+  patches
+}
+
+// A beam that ends exactly on an edge has hit the cell beyond that edge, whichever way it points.
+fn hit_cell(origin: Point, end: Point) -> Cell {
+  Cell {
+    x: i32((end.x - Int(end.x < origin.x)) >> unit_bits),
+    y: i32((end.y - Int(end.y < origin.y)) >> unit_bits),
+  }
+}
+
+fn swapped(point: Point) -> Point { Point { x: point.y, y: point.x } }
+
+simd fn passes_without_hits(marks: Marks) -> Bitmap {
+  var passes = marks.steep_passes
+  grid.transpose(edit passes)
+  for row in 0..tile_side {
+    passes[row] = unless_hit(passes[row] | marks.flat_passes[row], marks.hits[row])
+  }
+
+  passes
+}
+
+inline fn unless_hit(passes: u64, hits: u64) -> u64 {
+  claim (result & hits) == 0
+  claim (result | hits) == (passes | hits)
+
+  passes & ~hits
+}
+
+inline fn Sketch.marks(edit self, tile: TileKey) -> edit Marks {
+  @tiles.get_or_insert_by(tile, () => Marks {})
+}
+
+fn Sketch.mark_hit(edit self, cell: Cell) {
+  edit marks = @marks(cell.tile())
+  marks.hits[offset_in_tile(cell.y)] |= u64(1) << offset_in_tile(cell.x)
+}
+
+// Marks each cell that some length of the line from a to b lies in. If the beam is steep, then the
+// caller has swapped x and y.
+inline fn Sketch.mark_passes(edit self, a: Point, b: Point, is_steep: Bool) {
+  if a.x == b.x { return }
+
+  // The line is drawn from left to right, and mirrored if need be so that it never falls. The
+  // mirror image of row n is row ~n, so an exclusive or with `mirror` turns a row back.
+  (left, right) = if a.x < b.x { (a, b) } else { (b, a) }
+  mirror = if right.y < left.y { -1 } else { 0 }
+  (bottom, top) = if right.y < left.y { (-left.y, -right.y) } else { (left.y, right.y) }
+
+  var row = bottom >> unit_bits, column = left.x >> unit_bits
+  last_row = max(row, (top - 1) >> unit_bits)
+  last_column = (right.x - 1) >> unit_bits
+  var exit = first_exit(left.x, bottom, right.x - left.x, max(top - bottom, 1))
+
+  // Each pass draws the part of the line that's in one tile.
+  loop {
+    tile_x = column >> tile_bits
+    tile_y = (row ^ mirror) >> tile_bits
+    edit marks = @marks(
+      if is_steep {
+        TileKey { x: i32(tile_y), y: i32(tile_x) }
+      } else {
+        TileKey { x: i32(tile_x), y: i32(tile_y) }
+      }
+    )
+    edit bitmap = if is_steep { marks.steep_passes } else { marks.flat_passes }
+
+    next_tile_column = (tile_x + 1) << tile_bits
+    next_tile_row = ((row >> tile_bits) + 1) << tile_bits
+    stop_row = min(next_tile_row, last_row)
+    while row < stop_row and exit.column < next_tile_column {
+      // If the line leaves this row exactly at a corner, it doesn't touch the cell to the right.
+      bitmap[offset_in_tile(row ^ mirror)] |= run(column, exit.column, exit.remainder > 0)
+      column = exit.column
+      row += 1
+      exit.advance()
+    }
+
+    if row == next_tile_row { continue }
+
+    if row == last_row and last_column < next_tile_column {
+      bitmap[offset_in_tile(row ^ mirror)] |= run(column, last_column, true)
+      return
+    }
+
+    bitmap[offset_in_tile(row ^ mirror)] |= run(column, tile_side - 1, true)
+    column = next_tile_column
+  }
+}
+
+// The bits of a row from one column to another in the same tile.
+inline fn run(from: Int, to: Int, includes_end: Bool) -> u64 {
+  ((u64(1) + u64(Int(includes_end))) <<% offset_in_tile(to)) -% (u64(1) << offset_in_tile(from))
+}
+
+// Where a rising line leaves its current row: at `column + remainder / denominator`, exactly. The
+// steps say how far that moves from one row to the next.
+type Exit { column: Int, remainder: Int, denominator: Int, column_step: Int, remainder_step: Int }
+
+// Starts with the row of (x, y), for a line that goes `width` to the right as it rises by `height`.
+inline fn first_exit(x: Int, y: Int, width: Int, height: Int) -> Exit {
+  rise_to_edge = units_per_cell - (y & (units_per_cell - 1))
+  numerator = (x & (units_per_cell - 1)) * height + rise_to_edge * width
+  denominator = height * units_per_cell
+  Exit {
+    column: (x >> unit_bits) + numerator / denominator,
+    remainder: numerator % denominator,
+    denominator,
+    column_step: width / height,
+    remainder_step: (width % height) * units_per_cell,
+  }
+}
+
+inline fn Exit.advance(edit self) {
+  remainder = @remainder + @remainder_step
+  has_carry = remainder >= @denominator
+  @remainder = if has_carry { remainder - @denominator } else { remainder }
+  @column += @column_step + Int(has_carry)
+}
