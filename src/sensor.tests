@@ -1,0 +1,49 @@
+import math { pi }
+
+const at_origin = Pose { x: 0.0, y: 0.0, heading: 0.0 }
+
+fn quarter_turns(take ranges: List<F32>) -> Fan {
+  Fan { first_angle: 0.0, angle_step: pi / 2.0, max_range: 30.0, ranges }
+}
+
+test "beams turn counterclockwise from the heading" {
+  pose = Pose { x: 1.0, y: -2.0, heading: pi / 2.0 }
+  beams = aim(pose, quarter_turns([1.0, 2.0, 0.5]), 0.5)
+  expect beams.origin == Point { x: 512, y: -1024 }
+  expect beams.ends.map(end => (end.x, end.y)) == [(512, -512), (-512, -1024), (512, -1280)]
+}
+
+test "a beam with no return is left out, and the next keeps its own direction" {
+  lost: F32 = each(no_return, -no_return, F32.nan(), 0.0, -0.0, -1.0, 30.0, 31.0)
+  expect aim(at_origin, quarter_turns([lost, 1.0]), 1.0).ends == [Point { x: 0, y: 256 }]
+}
+
+test "no_return isn't a distance even if the range is unlimited" {
+  fan = Fan { ..quarter_turns([no_return]), max_range: F32.infinity() }
+  expect aim(at_origin, fan, 1.0).ends.is_empty()
+}
+
+test "a float's error doesn't move a position off a cell's edge" {
+  expect nearest_point(0.15, -0.35, 0.05) == Point { x: 3 * 256, y: -7 * 256 }
+}
+
+test "numbers that can't be drawn are refused" {
+  bad = each(F64.nan(), F64.infinity(), -1e300)
+  fan = quarter_turns([1.0])
+  expect aim(Pose { ..at_origin, x: bad }, fan, 1.0) fails :pose_off_grid
+  expect aim(Pose { ..at_origin, y: bad }, fan, 1.0) fails :pose_off_grid
+  expect aim(Pose { ..at_origin, heading: bad }, fan, 1.0) fails :bad_angle
+  expect aim(at_origin, Fan { ..fan, first_angle: bad }, 1.0) fails :bad_angle
+  expect aim(at_origin, Fan { ..fan, angle_step: bad }, 1.0) fails :bad_angle
+}
+
+test "a fan that could never have a return is refused" {
+  max_range: F32 = each(0.0, -1.0, F32.nan())
+  expect aim(at_origin, Fan { ..quarter_turns([1.0]), max_range }, 1.0) fails :bad_max_range
+}
+
+test "a beam may reach the edge of the grid, but not cross it" {
+  pose = Pose { ..at_origin, y: F64((1 << 30) - 2) }
+  expect aim(pose, quarter_turns([3.0, 2.0]), 1.0).ends[1].y == max_units
+  expect aim(pose, quarter_turns([3.0, 3.0]), 1.0) fails :beam_off_grid(1)
+}
