@@ -4,8 +4,8 @@
 // run of bits for each row that it crosses. A steep beam would cross many rows, so it's drawn with
 // x and y swapped into a second bitmap, which is transposed at the end.
 import ./grid {
-  Bitmap, Cell, Point, TileKey, blank, is_blank, offset_in_tile, tile_bits, tile_side, unit_bits,
-  units_per_cell,
+  Beams, Bitmap, Cell, Point, TileKey, blank, is_blank, offset_in_tile, tile_bits, tile_side,
+  unit_bits, units_per_cell,
 }
 
 // The cells of one tile that a scan changes. No cell is in both bitmaps, and they aren't both
@@ -16,10 +16,11 @@ type Marks { hits: Bitmap = blank, flat_passes: Bitmap = blank, steep_passes: Bi
 
 type Sketch { tiles: Map<TileKey, Marks> = Map() }
 
-// Returns a patch for each tile that's touched by the beams from `origin` to each of `ends`.
-pub fn trace(origin: Point, ends: [Point]) -> List<Patch> {
+// Returns a patch for each tile that the beams touch.
+pub fn trace(beams: Beams) -> List<Patch> {
+  origin = beams.origin
   var sketch = Sketch {}
-  for end in ends {
+  for end in beams.ends {
     sketch.mark_hit(hit_cell(origin, end))
     if (end.y - origin.y).abs() > (end.x - origin.x).abs() {
       sketch.mark_passes(swapped(origin), swapped(end), true)
@@ -71,7 +72,7 @@ inline fn Sketch.marks(edit self, tile: TileKey) -> edit Marks {
 }
 
 fn Sketch.mark_hit(edit self, cell: Cell) {
-  edit marks = @marks(cell.tile())
+  edit marks = @marks(grid.tile_of(cell))
   marks.hits[offset_in_tile(cell.y)] |= u64(1) << offset_in_tile(cell.x)
 }
 

@@ -16,6 +16,9 @@ pub type Offset = Int where 0 <= it < tile_side
 
 pub data Point { x: Units, y: Units }
 
+// The beams of one scan that came back.
+pub data Beams { origin: Point, ends: List<Point> }
+
 // Cell (0, 0) has its lower left corner at the origin. x grows to the right, and y upward.
 pub data Cell { x: i32, y: i32 }
 
@@ -27,7 +30,7 @@ pub type Bitmap = [u64; tile_side]
 
 pub const blank: Bitmap = [0; tile_side]
 
-pub fn Cell.tile(self) -> TileKey { TileKey { x: @x >> tile_bits, y: @y >> tile_bits } }
+pub fn tile_of(cell: Cell) -> TileKey { TileKey { x: cell.x >> tile_bits, y: cell.y >> tile_bits } }
 
 pub fn offset_in_tile(coordinate: Int) -> Offset {
   claim result == coordinate.floor_mod(tile_side)

@@ -1,9 +1,9 @@
 import random
 
 test "cells to the left of the origin and below it have tiles of their own" {
-  expect Cell { x: 0, y: 63 }.tile() == TileKey { x: 0, y: 0 }
-  expect Cell { x: -1, y: 64 }.tile() == TileKey { x: -1, y: 1 }
-  expect Cell { x: -64, y: -65 }.tile() == TileKey { x: -1, y: -2 }
+  expect tile_of(Cell { x: 0, y: 63 }) == TileKey { x: 0, y: 0 }
+  expect tile_of(Cell { x: -1, y: 64 }) == TileKey { x: -1, y: 1 }
+  expect tile_of(Cell { x: -64, y: -65 }) == TileKey { x: -1, y: -2 }
   expect offset_in_tile(-1) == 63 and offset_in_tile(-64) == 0
 }
 

@@ -1,5 +1,5 @@
 // Turns a pose and a fan of distance readings into beams on the grid.
-import ./grid { Point, max_units, units_per_cell }
+import ./grid { Beams, Point, max_units, units_per_cell }
 
 // Where the range finder was. The heading is in radians, counterclockwise from the x axis.
 pub data Pose { x: F64, y: F64, heading: F64 }
@@ -23,9 +23,6 @@ BadScan is Shown {
     }
   }
 }
-
-// The beams of one scan that came back.
-pub data Beams { origin: Point, ends: List<Point> }
 
 // Much beyond this, neighboring floats are whole radians apart, and have no sine.
 const max_angle = 1e15

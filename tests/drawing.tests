@@ -1,0 +1,49 @@
+import rubblemap { BadCellSize, Cell, Evidence, FloorMap, Pose, no_return }
+import ./helpers { ahead, all_around, first_cells, in_cell }
+
+test "a beam clears its way, draws a wall, and says nothing about what's behind it" {
+  var map = FloorMap.new(1.0)
+  _ = map.add(in_cell(0, 0), ahead([3.0]))
+  expect first_cells(map, 5) == [(0, 1), (0, 1), (0, 1), (1, 0), (0, 0)]
+}
+
+test "a scan counts once in a cell, however many of its beams reach it" {
+  var map = FloorMap.new(1.0)
+  _ = map.add(in_cell(0, 0), all_around(List.filled(720, F32(2.0))))
+  expect first_cells(map, 4) == [(0, 1), (0, 1), (1, 0), (0, 0)]
+}
+
+test "a hit wins within a scan, but separate scans each count" {
+  var map = FloorMap.new(1.0)
+  _ = map.add(in_cell(0, 0), ahead([3.0, 1.0, 3.0]))
+  expect first_cells(map, 4) == [(0, 1), (1, 0), (0, 1), (1, 0)]
+  _ = map.add(in_cell(0, 0), ahead([3.0]))
+  expect first_cells(map, 4) == [(0, 2), (1, 1), (0, 2), (2, 0)]
+}
+
+test "a scan with no returns is kept, and draws nothing, even under the robot" {
+  var map = FloorMap.new(1.0)
+  _ = map.add(in_cell(0, 0), all_around([no_return, F32.nan(), 0.0, -1.0, 200.0, 500.0]))
+  _ = map.add(in_cell(0, 0), ahead([]))
+  expect map.scan_count() == 2 and map.tile_count() == 0
+}
+
+test "a refused scan draws none of its good beams" {
+  var map = FloorMap.new(1.0)
+  expect map.add(in_cell((1 << 30) - 10, 0), ahead([2.0, 50.0])) fails :beam_off_grid(1)
+  expect map.scan_count() == 0 and map.tile_count() == 0
+}
+
+test "scans that are far apart take no room for the floor between them" {
+  var map = FloorMap.new(0.05)
+  _ = map.add(Pose { x: 0.01, y: 0.01, heading: 0.0 }, ahead([1.0]))
+  _ = map.add(Pose { x: -500_000.01, y: 5_400_000.01, heading: 0.0 }, ahead([1.0]))
+  expect map.tile_count() == 3
+  expect map.cell_at(-499_999.01, 5_400_000.01) == Cell { x: -9_999_981, y: 108_000_000 }
+  expect map.evidence(Cell { x: -9_999_981, y: 108_000_000 }) == Evidence { hits: 1, passes: 0 }
+  expect map.cell_at(1e12, 0.0) is none and map.cell_at(0.0, F64.nan()) is none
+}
+
+test "a cell has to have a size" {
+  expect FloorMap.new(each(0.0, -0.05, F64.nan(), F64.infinity())) fails BadCellSize {}
+}

@@ -1,0 +1,22 @@
+import math { pi }
+import rubblemap { Cell, Fan, FloorMap, Pose }
+
+// The middle of a cell, on a map whose cells are 1 wide, facing along the x axis.
+pub fn in_cell(x: Int, y: Int) -> Pose { Pose { x: F64(x) + 0.5, y: F64(y) + 0.5, heading: 0.0 } }
+
+// Beams that all point straight ahead.
+pub fn ahead(take ranges: List<F32>) -> Fan {
+  Fan { first_angle: 0.0, angle_step: 0.0, max_range: 200.0, ranges }
+}
+
+pub fn all_around(take ranges: List<F32>) -> Fan {
+  Fan { first_angle: 0.0, angle_step: 2.0 * pi / F64(ranges.size), max_range: 200.0, ranges }
+}
+
+// The hits and passes of the first few cells along the x axis.
+pub fn first_cells(map: FloorMap, count: Size) -> List<(Int, Int)> {
+  List.filled_by(count, x => {
+    evidence = map.evidence(Cell { x: i32(x), y: 0 })
+    (evidence.hits, evidence.passes)
+  })
+}
