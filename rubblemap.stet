@@ -5,7 +5,7 @@
 
 pub module
 
-import ./src/footprint { trace }
+import ./src/footprint { Patch, trace }
 import ./src/grid
 import ./src/sensor { aim }
 import ./src/tiles { Tiles }
@@ -40,6 +40,12 @@ BadCellSize is Shown {
   fn text(self) -> Text { "the cell size has to be finite, and more than 0" }
 }
 
+pub data UnknownScan { id: ScanId }
+
+UnknownScan is Shown {
+  fn text(self) -> Text { "scan {@id.number} isn't in the map" }
+}
+
 // Makes a map in which nothing has been seen. `cell_size` is the length of a cell's side.
 pub fn FloorMap.new(cell_size: F64) -> FloorMap fails BadCellSize {
   if not (cell_size > 0.0 and cell_size.is_finite()) { fail BadCellSize {} }
@@ -64,6 +70,52 @@ pub fn FloorMap.add(edit self, pose: Pose, take fan: Fan) -> ScanId fails BadSca
   @next_number += 1
   @scans[id] = Scan { pose, fan }
   id
+}
+
+// Takes a scan out and returns it. Every count is then what it would be had the scan never been
+// added.
+pub fn FloorMap.withdraw(edit self, id: ScanId) -> Scan fails UnknownScan {
+  claim fails == ((old self).scan(id) is none)
+  claim if fails { identical(self, old self) }
+  claim if succeeds {
+    identical(some(result), (old self).scan(id)) and @scan(id) is none
+  }
+
+  claim every other: ScanId {
+    other == id or identical(@scan(other), (old self).scan(other))
+  }
+
+  scan = @scans.swap_remove(id) else fail UnknownScan { id }
+  @tiles.remove(patches_of_drawn(scan, @cell_size))
+  scan
+}
+
+// Removes a scan, and draws it again from another pose. It keeps its id. If the new pose is
+// refused, the scan stays where it was.
+pub fn FloorMap.correct(edit self, id: ScanId, pose: Pose) fails UnknownScan | BadScan {
+  claim if fails { identical(self, old self) }
+  claim if succeeds {
+    (old self).scan(id) is some(before) and identical(@scan(id), some(Scan { ..before, pose }))
+  }
+
+  claim every other: ScanId {
+    other == id or identical(@scan(other), (old self).scan(other))
+  }
+
+  edit scan = @scans.get(id) else fail UnknownScan { id }
+
+  // Adding comes first, since it's the step that can fail, and it saves freeing a tile that both
+  // poses touch.
+  @tiles.add(trace(aim(pose, scan.fan, @cell_size)))
+  @tiles.remove(patches_of_drawn(scan, @cell_size))
+  scan.pose = pose
+}
+
+// A scan's patches would usually take more room than its readings, so they aren't kept. They come
+// out the same, as they depend on nothing but the scan and the cell size.
+fn patches_of_drawn(scan: Scan, cell_size: F64) -> List<Patch> {
+  beams = aim(scan.pose, scan.fan, cell_size) catch _ { panic("a stored scan was accepted before") }
+  trace(beams)
 }
 
 // Returns a scan as it's now drawn, or none if it isn't in the map.

@@ -28,3 +28,13 @@ pub fn Tiles.add(edit self, patches: [Patch]) {
     tile.passes.increment(patch.passes)
   }
 }
+
+// Takes back patches that were added, and frees each tile that's left with no evidence.
+pub fn Tiles.remove(edit self, patches: [Patch]) {
+  for patch in patches {
+    edit tile = @by_key.get(patch.tile) else panic("a tile is kept while a scan touches it")
+    tile.hits.decrement(patch.hits)
+    tile.passes.decrement(patch.passes)
+    if tile.hits.are_all_zero() and tile.passes.are_all_zero() { @by_key.swap_remove(patch.tile) }
+  }
+}

@@ -1,0 +1,96 @@
+// Compares the map with a model that keeps only a list of scans, and counts them from scratch.
+import random
+import rubblemap { Cell, Evidence, Fan, FloorMap, Pose, Scan, ScanId, no_return }
+import ./plain_beams { Pair, touched_by }
+
+const cell_size = 0.1
+
+fn position(x: F64, y: F64) -> Pair {
+  units =
+    [x, y].map(meters => (meters / cell_size * 256.0).round().to_int() else panic("it's near"))
+  (units[0], units[1])
+}
+
+fn count_from_scratch(scans: [Scan]) -> Map<Pair, Evidence> {
+  var counts = Map<Pair, Evidence>()
+  for Scan { pose, fan } in scans {
+    var ends = List<Pair>()
+    for beam, range in fan.ranges {
+      if range.is_nan() or range <= 0.0 or range >= fan.max_range { continue }
+      angle = pose.heading + fan.first_angle + F64(beam) * fan.angle_step
+      ends.push(position(pose.x + F64(range) * angle.cos(), pose.y + F64(range) * angle.sin()))
+    }
+
+    touched = touched_by(position(pose.x, pose.y), ends)
+    for cell in touched.hits {
+      counts.get_or_insert(cell, Evidence { hits: 0, passes: 0 }).hits += 1
+    }
+
+    for cell in touched.passes {
+      counts.get_or_insert(cell, Evidence { hits: 0, passes: 0 }).passes += 1
+    }
+  }
+
+  counts
+}
+
+// Poses are near the corner of four tiles, and no beam gets more than 40 cells from there.
+fn random_pose(edit rng: random.Rng) -> Pose {
+  Pose { x: rng.float() * 2.0 - 1.0, y: rng.float() * 2.0 - 1.0, heading: rng.float() * 14.0 - 7.0 }
+}
+
+fn random_fan(edit rng: random.Rng) -> Fan {
+  lost: [F32; 3] = [no_return, 0.0, -1.0]
+  ranges = List.filled_by(rng.below(50), _ => if rng.chance(0.1) {
+    lost[rng.below(3)]
+  } else {
+    F32(rng.float() * 3.3)
+  })
+
+  Fan {
+    first_angle: rng.float() - 0.5,
+    angle_step: rng.float() * 0.4 - 0.2,
+    max_range: 3.0,
+    ranges,
+  }
+}
+
+fn expect_same(map: FloorMap, scans: [Scan]) {
+  counts = count_from_scratch(scans)
+  for y in -42..42 {
+    for x in -42..42 {
+      expected = counts.get((x, y)) else Evidence { hits: 0, passes: 0 }
+      expect map.evidence(Cell { x: i32(x), y: i32(y) }) == expected
+    }
+  }
+
+  expect map.scan_count() == scans.size
+  expect map.tile_count()
+    == Set.of(counts.map(((x, y), _) => (x.floor_div(64), y.floor_div(64)))).size
+}
+
+type Step = add | add_three | correct | withdraw
+type Steps = List<Step> where it.size <= 16
+
+test "after any changes, the counts are those of the remaining scans" (steps: Steps, seed: u32) {
+  var rng = random.new(seed), map = FloorMap.new(cell_size), model = Map<ScanId, Scan>()
+  for step in [Step.add_three] + steps {
+    match step {
+      :add | :add_three => for _ in 0..if step is :add { 1 } else { 3 } {
+        scan = Scan { pose: random_pose(edit rng), fan: random_fan(edit rng) }
+        model[map.add(scan.pose, scan.fan)] = scan
+      }
+      :correct => if rng.choice(model.keys()) is some(id) {
+        model[id].pose = random_pose(edit rng)
+        map.correct(id, model[id].pose)
+      }
+      :withdraw => if rng.choice(model.keys()) is some(id) {
+        expect map.withdraw(id) == model.swap_remove(id)
+      }
+    }
+  }
+
+  expect_same(map, model.values())
+  for id, _ in model { _ = map.withdraw(id) }
+  expect map.tile_count() == 0
+}
