@@ -7,7 +7,9 @@ pub module
 
 import ./src/footprint { Patch, trace }
 import ./src/grid
+import ./src/picture
 import ./src/sensor { aim }
+import ./src/states
 import ./src/tiles { Tiles }
 
 pub type Pose = sensor.Pose
@@ -15,6 +17,12 @@ pub type Fan = sensor.Fan
 pub type BadScan = sensor.BadScan
 pub type Cell = grid.Cell
 pub type Evidence = tiles.Evidence
+pub type State = states.State
+pub type Percent = states.Percent
+pub type Thresholds = states.Thresholds
+pub type Area = picture.Area
+pub type Picture = picture.Picture
+pub type TooLarge = picture.TooLarge
 
 // A reading for a beam that never came back. So is any reading that isn't between 0 and max_range.
 pub const no_return: F32 = sensor.no_return
@@ -132,4 +140,27 @@ pub fn FloorMap.evidence(self, cell: Cell) -> Evidence { @tiles.evidence(cell) }
 pub fn FloorMap.cell_at(self, x: F64, y: F64) -> Cell? {
   point = try sensor.nearest_point(x, y, @cell_size)
   Cell { x: i32(point.x >> grid.unit_bits), y: i32(point.y >> grid.unit_bits) }
+}
+
+// Returns the state that a picture would show for a cell.
+pub fn FloorMap.state(self, cell: Cell, thresholds: Thresholds = Thresholds {}) -> State {
+  states.judge(@evidence(cell), thresholds)
+}
+
+// Returns the smallest area that holds every cell that's been seen, or none if there are none.
+pub fn FloorMap.bounds(self) -> Area? { picture.bounds(@tiles) }
+
+// Shows an area of the map, or by default its bounds. For an empty map that's just cell (0, 0).
+//
+// A picture takes a byte for each cell, seen or not, so a single wild pose could make it larger
+// than any memory. `max_cells` turns that into a failure.
+pub fn FloorMap.picture(
+  self,
+  area: Area? = none,
+  thresholds: Thresholds = Thresholds {},
+  max_cells: Size = 1 << 30,
+) -> Picture fails TooLarge {
+  origin = Cell { x: 0, y: 0 }
+  shown = area else @bounds() else Area { low: origin, high: origin }
+  picture.paint(@tiles, shown, thresholds, max_cells)
 }

@@ -19,6 +19,16 @@ pub fn Counters.get(self, column: Offset, row: Offset) -> Size {
   count
 }
 
+// Marks the cells whose counters aren't zero.
+pub simd fn Counters.above_zero(self) -> Bitmap {
+  var marked = grid.blank
+  for plane in @planes {
+    for row in 0..tile_side { marked[row] |= plane[row] }
+  }
+
+  marked
+}
+
 // Adds one to the counter of each marked cell.
 pub simd fn Counters.increment(edit self, marked: Bitmap) {
   var carries = marked

@@ -1,6 +1,8 @@
 // Compares the map with a model that keeps only a list of scans, and counts them from scratch.
 import random
-import rubblemap { Cell, Evidence, Fan, FloorMap, Pose, Scan, ScanId, no_return }
+import rubblemap {
+  Area, Cell, Evidence, Fan, FloorMap, Pose, Scan, ScanId, State, Thresholds, no_return,
+}
 import ./plain_beams { Pair, touched_by }
 
 const cell_size = 0.1
@@ -64,9 +66,54 @@ fn expect_same(map: FloorMap, scans: [Scan]) {
     }
   }
 
+  expect map.bounds() == area_around(counts.keys())
+  if map.bounds() is some(area) { expect_picture(map, counts, area, Thresholds {}) }
   expect map.scan_count() == scans.size
   expect map.tile_count()
     == Set.of(counts.map(((x, y), _) => (x.floor_div(64), y.floor_div(64)))).size
+}
+
+fn state_of(evidence: Evidence?, thresholds: Thresholds) -> State {
+  Evidence { hits, passes } = evidence else return :unseen
+  percent = 100.0 * F64(hits) / F64(hits + passes)
+  if percent <= F64(thresholds.open_up_to) { return :open }
+  if percent >= F64(thresholds.blocked_from) { :blocked } else { :disputed }
+}
+
+fn expect_picture(map: FloorMap, counts: Map<Pair, Evidence>, area: Area, thresholds: Thresholds) {
+  var expected = List<State>()
+  for y in reverse Int(area.low.y)..area.high.y + 1 {
+    for x in Int(area.low.x)..=area.high.x {
+      expected.push(state_of(counts.get((x, y)), thresholds))
+    }
+  }
+
+  expect map.picture(area, thresholds).states == expected
+}
+
+fn area_around(cells: [Pair]) -> Area? {
+  (xs, ys) = (cells.map(cell => i32(cell.0)), cells.map(cell => i32(cell.1)))
+  Area {
+    low: Cell { x: try xs.min(), y: try ys.min() },
+    high: Cell { x: try xs.max(), y: try ys.max() },
+  }
+}
+
+test "a picture of any area shows what the counts say" (thresholds: Thresholds, seed: u32) {
+  var rng = random.new(seed), map = FloorMap.new(cell_size)
+  scans = List.filled_by(rng.below(12), _ => Scan {
+    pose: random_pose(edit rng),
+    fan: random_fan(edit rng),
+  })
+
+  for scan in scans { _ = map.add(scan.pose, scan.fan) }
+
+  counts = count_from_scratch(scans)
+  expect map.bounds() == area_around(counts.keys())
+  corners = List.filled_by(2, _ => (rng.between(-70, 70), rng.between(-70, 70)))
+  for area in [map.bounds(), area_around(corners)].filter_map(area => area) {
+    expect_picture(map, counts, area, thresholds)
+  }
 }
 
 type Step = add | add_three | correct | withdraw

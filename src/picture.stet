@@ -1,0 +1,140 @@
+// Shows the state of each cell in a rectangle of the map.
+import ./grid { Cell, Offset, TileKey, offset_in_tile, tile_side }
+import ./states { State, Thresholds, judge }
+import ./tiles { Tile, Tiles }
+
+// A rectangle of cells, which includes both its lower left corner and its upper right.
+pub data Area { low: Cell, high: Cell } where low.x <= high.x and low.y <= high.y
+
+pub fn Area.width(self) -> Size { Int(@high.x) - @low.x + 1 }
+
+pub fn Area.height(self) -> Size { Int(@high.y) - @low.y + 1 }
+
+pub fn Area.has(self, cell: Cell) -> Bool {
+  @low.x <= cell.x <= @high.x and @low.y <= cell.y <= @high.y
+}
+
+// `states` is in the order of an image: the top row first, and each row from left to right.
+pub type Picture { pub readonly area: Area, pub readonly states: List<State> }
+
+pub data TooLarge { area: Area, max_cells: Size }
+
+TooLarge is Shown {
+  fn text(self) -> Text {
+    "a picture of {@area.width()} by {@area.height()} cells is over max_cells, which is {@max_cells}"
+  }
+}
+
+// Returns none for a cell that's outside the picture.
+pub fn Picture.at(self, cell: Cell) -> State? {
+  if @area.has(cell) { @states[position(@area, cell.x, cell.y)] } else { none }
+}
+
+// Returns a line for each row, with each state's symbol.
+pub fn Picture.to_text(self) -> Text {
+  var text = ""
+  for row in @states.chunks(@area.width()) {
+    for state in row { text.push_char(state.symbol) }
+    text.push('\n')
+  }
+
+  text
+}
+
+fn position(area: Area, x: Int, y: Int) -> Int {
+  (area.high.y - y) * area.width() + (x - area.low.x)
+}
+
+// The smallest area that holds all the evidence.
+pub fn bounds(tiles: Tiles) -> Area? {
+  var whole: Area? = none
+  for key, tile in tiles.by_key {
+    part = bounds_of_tile(key, tile)
+    whole = if whole is some(so_far) { around(so_far, part) } else { part }
+  }
+
+  whole
+}
+
+fn bounds_of_tile(key: TileKey, tile: Tile) -> Area {
+  hit = tile.hits.above_zero()
+  passed = tile.passes.above_zero()
+  var rows: u64 = 0, columns: u64 = 0
+  for row in 0..tile_side {
+    seen = hit[row] | passed[row]
+    columns |= seen
+    rows |= u64(Int(seen != 0)) << row
+  }
+
+  (left, bottom) = (Int(key.x) * tile_side, Int(key.y) * tile_side)
+  Area {
+    low: Cell { x: i32(left + columns.trailing_zeros()), y: i32(bottom + rows.trailing_zeros()) },
+    high: Cell { x: i32(left + columns.bit_width() - 1), y: i32(bottom + rows.bit_width() - 1) },
+  }
+}
+
+fn around(a: Area, b: Area) -> Area {
+  Area {
+    low: Cell { x: min(a.low.x, b.low.x), y: min(a.low.y, b.low.y) },
+    high: Cell { x: max(a.high.x, b.high.x), y: max(a.high.y, b.high.y) },
+  }
+}
+
+pub fn paint(tiles: Tiles, area: Area, thresholds: Thresholds, max_cells: Size) -> Picture
+    fails TooLarge {
+  if area.width() > max_cells / area.height() { fail TooLarge { area, max_cells } }
+
+  var cells = List.filled(area.width() * area.height(), State.unseen)
+  for key, tile in tiles.by_key { paint_tile(edit cells, area, key, tile, thresholds) }
+  Picture { area, states: cells }
+}
+
+simd fn paint_tile(
+  edit cells: [State],
+  area: Area,
+  key: TileKey,
+  tile: Tile,
+  thresholds: Thresholds,
+) {
+  (tile_left, tile_bottom) = (Int(key.x) * tile_side, Int(key.y) * tile_side)
+  (left, right) = (max(tile_left, area.low.x), min(tile_left + tile_side - 1, area.high.x))
+  (bottom, top) = (max(tile_bottom, area.low.y), min(tile_bottom + tile_side - 1, area.high.y))
+  if left > right or bottom > top { return }
+
+  hit = tile.hits.above_zero()
+  passed = tile.passes.above_zero()
+  for y in bottom..=top {
+    row = offset_in_tile(y)
+    line = paint_row(tile, row, hit[row], passed[row], thresholds)
+    cells[position(area, left, y)..position(area, right, y) + 1].copy_from(
+      line[left - tile_left..right - tile_left + 1]
+    )
+  }
+}
+
+// Only a cell with both kinds of evidence needs its counts read, and most are far from any wall.
+inline fn paint_row(
+  tile: Tile,
+  row: Offset,
+  hit: u64,
+  passed: u64,
+  thresholds: Thresholds,
+) -> [State; tile_side] {
+  var line = [State.unseen; tile_side]
+  for column in 0..tile_side {
+    line[column] = if ((passed >> column) & 1) == 1 { :open } else { :unseen }
+  }
+
+  var remaining = hit
+  while remaining != 0 {
+    column = remaining.trailing_zeros()
+    remaining &= remaining - 1
+    line[column] = if line[column] is :open {
+      judge(tile.evidence(column, row), thresholds)
+    } else {
+      :blocked
+    }
+  }
+
+  line
+}

@@ -1,0 +1,39 @@
+// Decides what a cell's evidence means.
+import ./tiles { Evidence }
+
+pub table State | symbol: Char {
+  unseen        | ' '
+  open          | '.'
+  blocked       | '#'
+  disputed      | '?'
+}
+
+pub type Percent = Int where 0 <= it <= 100
+
+// Both are shares of the scans that saw a cell. It's open if at most `open_up_to` percent of them
+// hit it, blocked if at least `blocked_from` percent did, and disputed in between.
+pub data Thresholds { open_up_to: Percent = 0, blocked_from: Percent = 50 }
+  where open_up_to < blocked_from
+
+pub fn judge(evidence: Evidence, thresholds: Thresholds) -> State {
+  spec scans = evidence.hits + evidence.passes
+
+  claim (result is :unseen) == (scans == 0)
+  claim (result is :open) == (scans > 0 and 100 * evidence.hits <= thresholds.open_up_to * scans)
+  claim (result is :blocked)
+    == (scans > 0 and 100 * evidence.hits >= thresholds.blocked_from * scans)
+
+  // Nobody is sent where no beam has been, or by default where any scan found a wall.
+  claim if result is :open { evidence.passes > 0 }
+  claim if result is :open and thresholds == Thresholds {} { evidence.hits == 0 }
+
+  // No route is ruled out unless a scan found a wall, and it takes both sides to make a dispute.
+  claim if result is :blocked { evidence.hits > 0 }
+  claim if result is :disputed { evidence.hits > 0 and evidence.passes > 0 }
+
+  Evidence { hits, passes } = evidence
+  if hits == 0 and passes == 0 { return :unseen }
+  if hits * (100 - thresholds.open_up_to) <= passes * thresholds.open_up_to { return :open }
+  if hits * (100 - thresholds.blocked_from) >= passes * thresholds.blocked_from { return :blocked }
+  :disputed
+}

@@ -1,0 +1,37 @@
+import rubblemap { Area, Cell, FloorMap, Thresholds, TooLarge, no_return }
+import ./helpers { ahead, all_around, in_cell }
+
+test "a picture has y upward, and shows all four states" {
+  var map = FloorMap.new(1.0)
+  _ = map.add(in_cell(0, 0), all_around([2.0, 2.0, 1.0, no_return]))
+  for _ in 0..2 { _ = map.add(in_cell(0, 0), ahead([4.0])) }
+  picture = map.picture()
+  expect picture.to_text() == " #    \n .    \n#..?.#\n"
+  expect picture.at(Cell { x: 0, y: 2 }) == :blocked and picture.at(Cell { x: 0, y: 3 }) is none
+  expect picture.at(Cell { x: 2, y: 0 }) == :disputed
+    and map.state(Cell { x: 2, y: 0 }) == :disputed
+  expect map.state(Cell { x: 2, y: 0 }, Thresholds { open_up_to: 34 }) == :open
+}
+
+test "an empty map has no bounds, and its picture is one unseen cell" {
+  map = FloorMap.new(1.0)
+  expect map.bounds() is none and map.picture().to_text() == " \n"
+}
+
+test "a wild pose makes the whole picture too large, until it's withdrawn" {
+  var map = FloorMap.new(1.0)
+  _ = map.add(in_cell(0, 0), ahead([2.0]))
+  wild = map.add(in_cell(1_000_000_000, -1_000_000_000), ahead([2.0]))
+  expect map.picture() fails TooLarge { .. }
+  near = Area { low: Cell { x: 1, y: 0 }, high: Cell { x: 3, y: 0 } }
+  expect map.picture(near).to_text() == ".# \n"
+  _ = map.withdraw(wild)
+  expect map.picture(max_cells: 3).to_text() == "..#\n"
+  expect map.picture(max_cells: 2) fails TooLarge { .. }
+}
+
+test "the largest area is refused without overflow" {
+  low = Cell { x: i32.min_value(), y: i32.min_value() }
+  high = Cell { x: i32.max_value(), y: i32.max_value() }
+  expect FloorMap.new(1.0).picture(Area { low, high }, max_cells: 1 << 56) fails TooLarge { .. }
+}
