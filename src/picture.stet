@@ -1,5 +1,6 @@
 // Shows the state of each cell in a rectangle of the map.
 import ./grid { Cell, Offset, TileKey, offset_in_tile, tile_side }
+import ./png
 import ./states { State, Thresholds, judge }
 import ./tiles { Tile, Tiles }
 
@@ -39,6 +40,15 @@ pub fn Picture.to_text(self) -> Text {
   }
 
   text
+}
+
+// Returns the contents of a PNG file, with a pixel for each cell in its state's color.
+pub fn Picture.to_png(self) -> List<u8> {
+  require @area.width() < 1 << 31, @area.height() < 1 << 31  // PNG allows no more.
+
+  width = @area.width()
+  palette = State.all.map(state => state.color)
+  png.encode(width, @area.height(), palette, (column, row) => Int(@states[row * width + column]))
 }
 
 fn position(area: Area, x: Int, y: Int) -> Int {

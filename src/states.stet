@@ -1,11 +1,12 @@
 // Decides what a cell's evidence means.
 import ./tiles { Evidence }
 
-pub table State | symbol: Char {
-  unseen        | ' '
-  open          | '.'
-  blocked       | '#'
-  disputed      | '?'
+// Each state has a symbol for text, and a color for images as 0xRRGGBB.
+pub table State | symbol: Char | color: u32 {
+  unseen        | ' '          | 0x9aa3ad
+  open          | '.'          | 0xffffff
+  blocked       | '#'          | 0x14181f
+  disputed      | '?'          | 0xf26b1d
 }
 
 pub type Percent = Int where 0 <= it <= 100

@@ -1,16 +1,32 @@
+import codec
 import rubblemap { Area, Cell, FloorMap, Thresholds, TooLarge, no_return }
 import ./helpers { ahead, all_around, in_cell }
 
-test "a picture has y upward, and shows all four states" {
+fn map_with_every_state() -> FloorMap {
   var map = FloorMap.new(1.0)
   _ = map.add(in_cell(0, 0), all_around([2.0, 2.0, 1.0, no_return]))
   for _ in 0..2 { _ = map.add(in_cell(0, 0), ahead([4.0])) }
+  map
+}
+
+test "a picture has y upward, and shows all four states" {
+  map = map_with_every_state()
   picture = map.picture()
   expect picture.to_text() == " #    \n .    \n#..?.#\n"
   expect picture.at(Cell { x: 0, y: 2 }) == :blocked and picture.at(Cell { x: 0, y: 3 }) is none
   expect picture.at(Cell { x: 2, y: 0 }) == :disputed
     and map.state(Cell { x: 2, y: 0 }) == :disputed
   expect map.state(Cell { x: 2, y: 0 }, Thresholds { open_up_to: 34 }) == :open
+}
+
+// These bytes were put together with Python's zlib, from the rows in the test above.
+test "a picture becomes a PNG file" {
+  expected = [
+    "89504e470d0a1a0a0000000d4948445200000006000000030203000000cd6f9668000000",
+    "0c504c54459aa3adffffff14181ff26b1de9e8e25200000014494441547801010900f6ff",
+    "00200000100000976002e70128fa25bb7e0000000049454e44ae426082",
+  ]
+  expect codec.hex(map_with_every_state().picture().to_png()) == expected.join("")
 }
 
 test "an empty map has no bounds, and its picture is one unseen cell" {
