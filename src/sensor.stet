@@ -37,11 +37,15 @@ pub fn Fan.is_return(self, range: F32) -> Bool {
 
 // Returns the nearest point on the grid, or none if the position is beyond it or isn't a number.
 pub fn nearest_point(x: F64, y: F64, cell_size: F64) -> Point? {
-  Point { x: try nearest_unit(x, cell_size), y: try nearest_unit(y, cell_size) }
+  on_grid(to_units(x, cell_size), to_units(y, cell_size))
 }
 
-inline fn nearest_unit(position: F64, cell_size: F64) -> Int? {
-  (position / cell_size * F64(units_per_cell)).round_half_even().to_int(-max_units, max_units)
+inline fn to_units(position: F64, cell_size: F64) -> F64 {
+  (position / cell_size * F64(units_per_cell)).round_half_even()
+}
+
+inline fn on_grid(x: F64, y: F64) -> Point? {
+  Point { x: try x.to_int(-max_units, max_units), y: try y.to_int(-max_units, max_units) }
 }
 
 pub fn aim(pose: Pose, fan: Fan, cell_size: F64) -> Beams fails BadScan {
@@ -55,15 +59,27 @@ pub fn aim(pose: Pose, fan: Fan, cell_size: F64) -> Beams fails BadScan {
   if not (first_angle.abs() <= max_angle and sweep.abs() <= max_angle) { fail :bad_angle }
   if not (fan.max_range > 0) { fail :bad_max_range }
 
+  (xs, ys) = project(pose, fan, first_angle, cell_size)
   var ends = List<Point>()
   ends.reserve(fan.ranges.size)
   for beam, range in fan.ranges {
-    if not fan.is_return(range) { continue }
-    angle = first_angle + F64(beam) * fan.angle_step
-    x = pose.x + F64(range) * angle.cos()
-    y = pose.y + F64(range) * angle.sin()
-    ends.push(nearest_point(x, y, cell_size) else fail :beam_off_grid(beam))
+    if fan.is_return(range) {
+      ends.push(on_grid(xs[beam], ys[beam]) else fail :beam_off_grid(beam))
+    }
   }
 
   Beams { origin, ends }
+}
+
+// Works out where every beam ends, in units. It includes those with no return, whose answers mean
+// nothing, since a loop with no tests can be vectorized.
+simd fn project(pose: Pose, fan: Fan, first_angle: F64, cell_size: F64) -> (List<F64>, List<F64>) {
+  var xs = List.filled(fan.ranges.size, 0.0), ys = List.filled(fan.ranges.size, 0.0)
+  for beam, range in fan.ranges {
+    angle = first_angle + F64(beam) * fan.angle_step
+    xs[beam] = to_units(pose.x + F64(range) * angle.cos(), cell_size)
+    ys[beam] = to_units(pose.y + F64(range) * angle.sin(), cell_size)
+  }
+
+  (xs, ys)
 }
