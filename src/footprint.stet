@@ -3,6 +3,7 @@
 // Beams set bits, so a cell that many of them reach is still marked once. A beam is drawn as one
 // run of bits for each row that it crosses. A steep beam would cross many rows, so it's drawn with
 // x and y swapped into a second bitmap, which is transposed at the end.
+import hint
 import ./grid {
   Beams, Bitmap, Cell, Point, TileKey, blank, is_blank, offset_in_tile, tile_bits, tile_side,
   unit_bits, units_per_cell,
@@ -14,7 +15,12 @@ pub data Patch { tile: TileKey, hits: Bitmap, passes: Bitmap }
 
 type Marks { hits: Bitmap = blank, flat_passes: Bitmap = blank, steep_passes: Bitmap = blank }
 
-type Sketch { tiles: Map<TileKey, Marks> = Map() }
+// Neighboring beams cross the same tiles, so `recent` saves hashing their keys. It has a place for
+// each tile of any 8 by 8 block.
+type Sketch { tiles: Map<TileKey, Marks> = Map(), recent: [Recent; 64] = [Recent {}; 64] }
+
+// The default key is far off the grid, so it matches no tile.
+type Recent { tile: TileKey = TileKey { x: i32.max_value(), y: 0 }, position: Int = 0 }
 
 // Returns a patch for each tile that the beams touch.
 pub fn trace(beams: Beams) -> List<Patch> {
@@ -68,7 +74,17 @@ inline fn unless_hit(passes: u64, hits: u64) -> u64 {
 }
 
 inline fn Sketch.marks(edit self, tile: TileKey) -> edit Marks {
-  @tiles.get_or_insert_by(tile, () => Marks {})
+  place = (tile.y & 7) * 8 + (tile.x & 7)
+  if @recent[place].tile != tile {
+    @recent[place] = Recent { tile, position: @find_or_add(tile) }
+  }
+
+  @tiles.value_at(@recent[place].position)
+}
+
+fn Sketch.find_or_add(edit self, tile: TileKey) -> Int {
+  hint.no_inline()
+  @tiles.position_or_insert(tile, Marks {})
 }
 
 fn Sketch.mark_hit(edit self, cell: Cell) {

@@ -86,3 +86,15 @@ test "a beam that's almost level changes rows at the right place" {
   expect traced((77, 255), [end]) == touched_by((77, 255), [end])
   expect traced((255, 77), [(end.1, end.0)]) == touched_by((255, 77), [(end.1, end.0)])
 }
+
+test "beams come back to tiles that have been pushed out of the recent ones" {
+  ends = [
+    (300_000, 700),
+    (300_000, 9_000),
+    (131_200, 131_300),
+    (900, 900),
+    (-300_000, 700),
+    (290_000, 20),
+  ]
+  expect traced((77, 255), ends) == touched_by((77, 255), ends)
+}
