@@ -5,7 +5,7 @@
 
 pub module
 
-import ./src/footprint { Patch, trace }
+import ./src/footprint { Patch, rasterize }
 import ./src/grid
 import ./src/picture
 import ./src/sensor { aim }
@@ -73,7 +73,7 @@ pub fn FloorMap.add(edit self, pose: Pose, take fan: Fan) -> ScanId fails BadSca
     }
   }
 
-  @tiles.add(trace(aim(pose, fan, @cell_size)))
+  @tiles.add(rasterize(aim(pose, fan, @cell_size)))
   id = ScanId { number: @next_number }
   @next_number += 1
   @scans[id] = Scan { pose, fan }
@@ -114,7 +114,7 @@ pub fn FloorMap.correct(edit self, id: ScanId, pose: Pose) fails UnknownScan | B
 
   // Adding comes first, since it's the step that can fail, and it saves freeing a tile that both
   // poses touch.
-  @tiles.add(trace(aim(pose, scan.fan, @cell_size)))
+  @tiles.add(rasterize(aim(pose, scan.fan, @cell_size)))
   @tiles.remove(patches_of_drawn(scan, @cell_size))
   scan.pose = pose
 }
@@ -123,7 +123,7 @@ pub fn FloorMap.correct(edit self, id: ScanId, pose: Pose) fails UnknownScan | B
 // out the same, as they depend on nothing but the scan and the cell size.
 fn patches_of_drawn(scan: Scan, cell_size: F64) -> List<Patch> {
   beams = aim(scan.pose, scan.fan, cell_size) catch _ { panic("a stored scan was accepted before") }
-  trace(beams)
+  rasterize(beams)
 }
 
 // Returns a scan as it's now drawn, or none if it isn't in the map.

@@ -23,7 +23,7 @@ type Sketch { tiles: Map<TileKey, Marks> = Map(), recent: [Recent; 64] = [Recent
 type Recent { tile: TileKey = TileKey { x: i32.max_value(), y: 0 }, position: Int = 0 }
 
 // Returns a patch for each tile that the beams touch.
-pub fn trace(beams: Beams) -> List<Patch> {
+pub fn rasterize(beams: Beams) -> List<Patch> {
   origin = beams.origin
   var sketch = Sketch {}
   for end in beams.ends {

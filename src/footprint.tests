@@ -13,7 +13,7 @@ fn add_cells(edit cells: Set<Pair>, tile: TileKey, bitmap: Bitmap) {
 fn point(pair: Pair) -> Point { Point { x: pair.0, y: pair.1 } }
 
 fn traced(origin: Pair, ends: [Pair]) -> Touched {
-  patches = trace(Beams { origin: point(origin), ends: ends.map(point) })
+  patches = rasterize(Beams { origin: point(origin), ends: ends.map(point) })
   expect Set.of(patches.map(patch => patch.tile)).size == patches.size
   var touched = Touched { hits: Set(), passes: Set() }
   for patch in patches {
