@@ -41,6 +41,7 @@ pub type FloorMap {
   next_number: Int,
 }
   claim every id, _ in @scans { id.number < @next_number }
+  claim every pub method { @next_number >= old @next_number }
 
 pub data BadCellSize {}
 
@@ -72,6 +73,9 @@ pub fn FloorMap.add(edit self, pose: Pose, take fan: Fan) -> ScanId fails BadSca
       other == result or identical(@scan(other), (old self).scan(other))
     }
   }
+
+  // Since next_number never falls, no earlier scan had this id, even one that was withdrawn.
+  claim if succeeds { old @next_number <= result.number < @next_number }
 
   @tiles.add(rasterize(aim(pose, fan, @cell_size)))
   id = ScanId { number: @next_number }
