@@ -3,7 +3,6 @@
 // Beams set bits, so a cell that many of them reach is still marked once. A beam is drawn as one
 // run of bits for each row that it crosses. A steep beam would cross many rows, so it's drawn with
 // x and y swapped into a second bitmap, which is transposed at the end.
-import hint
 import ./grid {
   Beams, Bitmap, Cell, Point, TileKey, blank, is_blank, offset_in_tile, tile_bits, tile_side,
   unit_bits, units_per_cell,
@@ -76,15 +75,10 @@ inline fn unless_hit(passes: u64, hits: u64) -> u64 {
 inline fn Sketch.marks(edit self, tile: TileKey) -> edit Marks {
   place = (tile.y & 7) * 8 + (tile.x & 7)
   if @recent[place].tile != tile {
-    @recent[place] = Recent { tile, position: @find_or_add(tile) }
+    @recent[place] = Recent { tile, position: @tiles.position_or_insert(tile, Marks {}) }
   }
 
   @tiles.value_at(@recent[place].position)
-}
-
-fn Sketch.find_or_add(edit self, tile: TileKey) -> Int {
-  hint.no_inline()
-  @tiles.position_or_insert(tile, Marks {})
 }
 
 fn Sketch.mark_hit(edit self, cell: Cell) {
