@@ -47,3 +47,12 @@ test "a beam may reach the edge of the grid, but not cross it" {
   expect aim(pose, quarter_turns([3.0, 2.0]), 1.0).ends[1].y == max_units
   expect aim(pose, quarter_turns([3.0, 3.0]), 1.0) fails :beam_off_grid(1)
 }
+
+test "the first angle and the sweep may each be as large as 1e15, and no larger" {
+  sign = each(1.0, -1.0)
+  pose = Pose { ..at_origin, heading: sign * 1e15 }
+  fan = Fan { ..quarter_turns([1.0, 1.0]), angle_step: sign * 5e14 }
+  expect aim(pose, fan, 1.0).ends.size == 2
+  expect aim(pose, Fan { ..fan, first_angle: sign }, 1.0) fails :bad_angle
+  expect aim(pose, Fan { ..fan, angle_step: fan.angle_step + sign }, 1.0) fails :bad_angle
+}

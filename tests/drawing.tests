@@ -1,3 +1,4 @@
+import math { tau }
 import rubblemap { BadCellSize, Cell, Evidence, FloorMap, Pose, no_return }
 import ./helpers { ahead, all_around, first_cells, in_cell }
 
@@ -46,4 +47,37 @@ test "scans that are far apart take no room for the floor between them" {
 
 test "a cell has to have a size" {
   expect FloorMap.new(each(0.0, -0.05, F64.nan(), F64.infinity())) fails BadCellSize {}
+}
+
+fn cell_holding(x: F64, y: F64) -> (Int, Int)? {
+  cell = try FloorMap.new(0.5).cell_at(x, y)
+  (cell.x, cell.y)
+}
+
+// A cell holds its lower and left edges. A position within a 512th of a cell is rounded onto those.
+test cell_holding {
+  0.1, 0.6         => (0, 1)
+  -0.1, 0.6        => (-1, 1)
+  0.6, -0.1        => (1, -1)
+  -0.6, -1.1       => (-2, -3)
+  -0.5, -1.0       => (-1, -2)
+  -0.002, -0.002   => (-1, -1)
+  -0.0005, -0.0005 => (0, 0)
+}
+
+test "cell_at finds the cell where a wall was drawn, on every side of the origin" (x: i16, y: i16) {
+  // These are odd 256ths of a cell, so the wall is never on an edge.
+  (wall_x, wall_y) = (F64(2 * Int(x) + 1) / 256.0, F64(2 * Int(y) + 1) / 256.0)
+  var map = FloorMap.new(1.0)
+  _ = map.add(Pose { x: wall_x - 2.0, y: wall_y, heading: 0.0 }, ahead([2.0]))
+  expect map.cell_at(wall_x, wall_y).map(cell => map.state(cell)) == :blocked
+}
+
+test "a heading that has counted up many turns draws the same wall" {
+  turns = each(16.0, -17.0, 1e6, -1e12)
+  var map = FloorMap.new(1.0)
+  id = map.add(Pose { ..in_cell(0, 0), heading: turns * tau }, ahead([2.0]))
+  expect first_cells(map, 4) == [(0, 1), (0, 1), (1, 0), (0, 0)]
+  map.correct(id, Pose { ..in_cell(3, 0), heading: (turns + 0.5) * tau })
+  expect first_cells(map, 4) == [(0, 0), (1, 0), (0, 1), (0, 1)]
 }

@@ -51,3 +51,16 @@ test "the largest area is refused without overflow" {
   high = Cell { x: i32.max_value(), y: i32.max_value() }
   expect FloorMap.new(1.0).picture(Area { low, high }, max_cells: 1 << 56) fails TooLarge { .. }
 }
+
+test "a picture has each cell of its area, and none of those around it" {
+  map = map_with_every_state()
+  picture = map.picture(Area { low: Cell { x: -1, y: 0 }, high: Cell { x: 2, y: 1 } })
+  for y in -2..=3 {
+    for x in -3..=4 {
+      cell = Cell { x: i32(x), y: i32(y) }
+      is_inside = -1 <= x <= 2 and 0 <= y <= 1
+      expect picture.area.has(cell) == is_inside
+      expect picture.at(cell) == if is_inside { some(map.state(cell)) } else { none }
+    }
+  }
+}
