@@ -4,7 +4,7 @@
 // and adding to every marked cell takes a few hundred vector instructions. A plane is added when a
 // count first needs it. So a tile that was seen once is small, and no counter sticks at a maximum
 // or wraps around, either of which would make it impossible to take a scan back exactly.
-import ./grid { Bitmap, Offset, has_bit, is_blank, tile_side }
+import ./grid { Bitmap, Offset, is_marked, is_blank, tile_side }
 
 // The last plane is never blank, so equal counts are always stored in the same way.
 pub type Counters { planes: List<Bitmap> }
@@ -15,7 +15,7 @@ pub fn Counters.are_all_zero(self) -> Bool { @planes.is_empty() }
 
 pub fn Counters.get(self, column: Offset, row: Offset) -> Size {
   var count: Size = 0
-  for plane in reverse @planes { count = 2 * count + Int(has_bit(plane, column, row)) }
+  for plane in reverse @planes { count = 2 * count + Int(is_marked(plane, column, row)) }
   count
 }
 

@@ -31,7 +31,7 @@ test "each counter says how many of the remaining bitmaps mark its cell" (seed: 
   expect counters == counters_of(remaining)
   for row in 0..tile_side {
     for column in 0..tile_side {
-      expect counters.get(column, row) == remaining.count(bitmap => has_bit(bitmap, column, row))
+      expect counters.get(column, row) == remaining.count(bitmap => is_marked(bitmap, column, row))
     }
   }
 }

@@ -1,6 +1,8 @@
 // The floor is cut into square cells, and the cells are grouped into tiles of 64 by 64. Within a
 // cell, positions are whole numbers of units, so following a beam involves no rounding.
 
+part proofs/grid
+
 pub const tile_bits = 6
 pub const tile_side = 1 << tile_bits
 pub const unit_bits = 8
@@ -38,35 +40,69 @@ pub fn offset_in_tile(coordinate: Int) -> Offset {
   coordinate & (tile_side - 1)
 }
 
-pub fn has_bit(bitmap: Bitmap, column: Offset, row: Offset) -> Bool {
+pub fn is_marked(bitmap: Bitmap, column: Offset, row: Offset) -> Bool {
+  claim result == has_bit(bitmap[row], column)
+
   ((bitmap[row] >> column) & 1) == 1
 }
 
 pub simd fn is_blank(bitmap: Bitmap) -> Bool {
+  claim result == every row in 0..tile_side { bitmap[row] == 0 }
+
   var bits: u64 = 0
-  for row in 0..tile_side { bits |= bitmap[row] }
+  for row in 0..tile_side {
+    invariant (bits == 0) == every done in 0..row { bitmap[done] == 0 }
+
+    bits |= bitmap[row]
+  }
+
   bits == 0
 }
 
 // Turns rows into columns, by swapping ever smaller blocks across the diagonal.
 pub simd fn transpose(edit bitmap: Bitmap) {
+  claim every column: Offset, row: Offset {
+    has_bit(bitmap[row], column) == has_bit((old bitmap)[column], row)
+  }
+
   swap_blocks(edit bitmap, 32, 0x0000_0000_ffff_ffff)
+  prove is_traded(old bitmap, bitmap, 32)
   swap_blocks(edit bitmap, 16, 0x0000_ffff_0000_ffff)
+  prove is_traded(old bitmap, bitmap, 48)
   swap_blocks(edit bitmap, 8, 0x00ff_00ff_00ff_00ff)
+  prove is_traded(old bitmap, bitmap, 56)
   swap_blocks(edit bitmap, 4, 0x0f0f_0f0f_0f0f_0f0f)
+  prove is_traded(old bitmap, bitmap, 60)
   swap_blocks(edit bitmap, 2, 0x3333_3333_3333_3333)
+  prove is_traded(old bitmap, bitmap, 62)
   swap_blocks(edit bitmap, 1, 0x5555_5555_5555_5555)
+  prove is_traded(old bitmap, bitmap, 63)
+  proof trading_all_transposes(old bitmap, bitmap)
 }
 
 inline fn swap_blocks(edit bitmap: Bitmap, side: Int, left_halves: u64) {
   require 1 <= side <= 32
+  proved require is_stage(side, left_halves)
+  claim is_traded(old bitmap, bitmap, side)
 
   for block in 0..tile_side / (2 * side) {
+    invariant is_swapped_below(old bitmap, bitmap, side, left_halves, block * 2 * side)
+
     for step in 0..side {
+      invariant is_swapped_below(old bitmap, bitmap, side, left_halves, block * 2 * side + step)
+
       row = block * 2 * side + step
+      prove row + side < tile_side and (row & side) == 0 by { cases side }
+      spec before = bitmap
       changes = ((bitmap[row] >> side) ^ bitmap[row + side]) & left_halves
       bitmap[row] ^= changes <<% side
       bitmap[row + side] ^= changes
+      proof one_more_pair(old bitmap, before, bitmap, side, left_halves, row)
     }
+
+    proof upper_half_is_done(old bitmap, bitmap, side, left_halves, block)
   }
+
+  prove tile_side / (2 * side) * 2 * side == tile_side by { cases side }
+  proof swapping_all_trades(old bitmap, bitmap, side, left_halves)
 }

@@ -11,7 +11,7 @@ test "a bitmap with any one bit isn't blank" (column: Offset, row: Offset) {
   var bitmap = blank
   expect is_blank(bitmap)
   bitmap[row] = u64(1) << column
-  expect not is_blank(bitmap) and has_bit(bitmap, column, row)
+  expect not is_blank(bitmap) and is_marked(bitmap, column, row)
 }
 
 test "transposing swaps each bit's row and column" (seed: u32) {
@@ -21,7 +21,7 @@ test "transposing swaps each bit's row and column" (seed: u32) {
   transpose(edit bitmap)
   for row in 0..tile_side {
     for column in 0..tile_side {
-      expect has_bit(bitmap, column, row) == has_bit(before, row, column)
+      expect is_marked(bitmap, column, row) == is_marked(before, row, column)
     }
   }
 }
