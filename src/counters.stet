@@ -4,7 +4,7 @@
 // and adding to every marked cell takes a few hundred vector instructions. A plane is added when a
 // count first needs it. So a tile that was seen once is small, and no counter sticks at a maximum
 // or wraps around, either of which would make it impossible to take a scan back exactly.
-import ./grid { Bitmap, Offset, is_blank, is_marked, tile_side }
+import ./grid { Bitmap, Offset, first_column, first_row, is_blank, is_marked, tile_side }
 
 part proofs/counters
 

@@ -4,13 +4,28 @@
 // run of bits for each row that it crosses. A steep beam would cross many rows, so it's drawn with
 // x and y swapped into a second bitmap, which is transposed at the end.
 import ./grid {
-  Beams, Bitmap, Cell, Point, TileKey, blank, is_blank, offset_in_tile, tile_bits, tile_side,
-  unit_bits, units_per_cell,
+  Beams, Bitmap, Cell, Point, TileKey, blank, has_cell, is_blank, offset_in_tile, tile_bits,
+  tile_side, unit_bits, units_per_cell,
 }
 
-// The cells of one tile that a scan changes. No cell is in both bitmaps, and they aren't both
-// blank.
-pub data Patch { tile: TileKey, hits: Bitmap, passes: Bitmap }
+// The two kinds of evidence.
+pub spec type Mark = hit | pass
+
+// The cells of one tile that a scan changes.
+pub type Patch {
+  pub readonly tile: TileKey,
+  pub readonly hits: Bitmap,
+  pub readonly passes: Bitmap,
+}
+  claim not (is_blank(@hits) and is_blank(@passes))
+
+pub spec fn Patch.puts(self, mark: Mark, cell: Cell) -> Bool {
+  @tile == grid.tile_of(cell) and has_cell(if mark is :hit { @hits } else { @passes }, cell)
+}
+
+pub spec fn times_put(patches: [Patch], mark: Mark, cell: Cell) -> Int {
+  patches.count(patch => patch.puts(mark, cell))
+}
 
 type Marks { hits: Bitmap = blank, flat_passes: Bitmap = blank, steep_passes: Bitmap = blank }
 
@@ -19,7 +34,7 @@ type Marks { hits: Bitmap = blank, flat_passes: Bitmap = blank, steep_passes: Bi
 type Sketch { tiles: Map<TileKey, Marks> = Map(), recent: [Recent; 64] = [Recent {}; 64] }
 
 // The default key is far off the grid, so it matches no tile.
-type Recent { tile: TileKey = TileKey { x: i32.max_value(), y: 0 }, position: Int = 0 }
+type Recent { tile: TileKey = TileKey { x: (1 << 25) - 1, y: 0 }, position: Int = 0 }
 
 // Returns a patch for each tile that the beams touch.
 pub fn rasterize(beams: Beams) -> List<Patch> {

@@ -24,8 +24,11 @@ pub data Beams { origin: Point, ends: List<Point> }
 // Cell (0, 0) has its lower left corner at the origin. x grows to the right, and y upward.
 pub data Cell { x: i32, y: i32 }
 
+// There are just enough tiles to hold every Cell.
+pub type TileIndex = i32 where -(1 << 25) <= it < 1 << 25
+
 // Tile (0, 0) holds the cells from (0, 0) to (63, 63).
-pub data TileKey { x: i32, y: i32 }
+pub data TileKey { x: TileIndex, y: TileIndex }
 
 // One bit for each cell of a tile. Each word is a row, with its leftmost cell in the lowest bit.
 pub type Bitmap = [u64; tile_side]
@@ -38,6 +41,18 @@ pub fn offset_in_tile(coordinate: Int) -> Offset {
   claim result == coordinate.floor_mod(tile_side)
 
   coordinate & (tile_side - 1)
+}
+
+pub spec fn cell_in(tile: TileKey, column: Offset, row: Offset) -> Cell {
+  claim tile_of(result) == tile
+  claim offset_in_tile(result.x) == column and offset_in_tile(result.y) == row
+
+  Cell { x: i32(Int(tile.x) * tile_side + column), y: i32(Int(tile.y) * tile_side + row) }
+}
+
+// Whether a cell is marked in a bitmap of its tile.
+pub spec fn has_cell(bitmap: Bitmap, cell: Cell) -> Bool {
+  has_bit(bitmap[offset_in_tile(cell.y)], offset_in_tile(cell.x))
 }
 
 pub fn is_marked(bitmap: Bitmap, column: Offset, row: Offset) -> Bool {
@@ -57,6 +72,23 @@ pub simd fn is_blank(bitmap: Bitmap) -> Bool {
   }
 
   bits == 0
+}
+
+// Where to find a marked cell in a bitmap that isn't blank.
+pub spec fn first_row(bitmap: Bitmap) -> Offset {
+  opaque
+
+  claim is_blank(bitmap) or bitmap[result] != 0
+
+  bitmap.find_where(word => word != 0) else 0
+}
+
+pub spec fn first_column(bitmap: Bitmap) -> Offset {
+  opaque
+
+  claim is_blank(bitmap) or has_bit(bitmap[first_row(bitmap)], result)
+
+  bitmap[first_row(bitmap)].trailing_zeros() % tile_side
 }
 
 // Turns rows into columns, by swapping ever smaller blocks across the diagonal.

@@ -1,7 +1,7 @@
 // The evidence for every cell, kept only for tiles that have some.
-import ./counters { Counters }
-import ./footprint { Patch }
-import ./grid { Cell, Offset, TileKey, offset_in_tile }
+import ./counters { Counters, max_count }
+import ./footprint { Mark, Patch, times_put }
+import ./grid { Cell, Offset, TileKey, cell_in, first_column, first_row, offset_in_tile }
 
 // How many scans found a wall in a cell, and how many saw through it.
 pub data Evidence { hits: Size, passes: Size }
@@ -9,32 +9,143 @@ pub data Evidence { hits: Size, passes: Size }
 pub type Tile { pub readonly hits: Counters, pub readonly passes: Counters }
 
 pub fn Tile.evidence(self, column: Offset, row: Offset) -> Evidence {
+  claim result.hits == @hits.count(column, row) and result.passes == @passes.count(column, row)
+
   Evidence { hits: @hits.get(column, row), passes: @passes.get(column, row) }
 }
 
-pub type Tiles { pub readonly by_key: Map<TileKey, Tile> }
+pub fn Tile.is_empty(self) -> Bool { @hits.are_all_zero() and @passes.are_all_zero() }
 
-pub fn Tiles.new() -> Tiles { Tiles { by_key: Map() } }
+pub type Tiles { pub readonly by_key: Map<TileKey, Tile> }
+  claim every _, tile in @by_key { not tile.is_empty() }
+
+pub spec fn Tiles.count(self, mark: Mark, cell: Cell) -> Int { count_in(@by_key, mark, cell) }
+
+spec fn count_in(by_key: Map<TileKey, Tile>, mark: Mark, cell: Cell) -> Int {
+  tile = by_key.get(grid.tile_of(cell)) else return 0
+  counters = if mark is :hit { tile.hits } else { tile.passes }
+  counters.count(offset_in_tile(cell.x), offset_in_tile(cell.y))
+}
+
+pub fn Tiles.new() -> Tiles {
+  claim every mark: Mark, cell: Cell { result.count(mark, cell) == 0 }
+
+  Tiles { by_key: Map() }
+}
 
 pub fn Tiles.evidence(self, cell: Cell) -> Evidence {
+  claim result.hits == @count(:hit, cell) and result.passes == @count(:pass, cell)
+
   tile = @by_key.get(grid.tile_of(cell)) else return Evidence { hits: 0, passes: 0 }
   tile.evidence(offset_in_tile(cell.x), offset_in_tile(cell.y))
 }
 
 pub fn Tiles.add(edit self, patches: [Patch]) {
-  for patch in patches {
-    edit tile = @by_key.get_or_insert(patch.tile, Tile { hits: Counters(), passes: Counters() })
-    tile.hits.increment(patch.hits)
-    tile.passes.increment(patch.passes)
+  proved require every mark: Mark, cell: Cell {
+    @count(mark, cell) + times_put(patches, mark, cell) <= max_count
   }
+
+  claim every mark: Mark, cell: Cell {
+    @count(mark, cell) == (old self).count(mark, cell) + times_put(patches, mark, cell)
+  }
+
+  for done, patch in patches {
+    invariant every _, tile in @by_key { not tile.is_empty() }
+    invariant every mark: Mark, cell: Cell {
+      count_in(@by_key, mark, cell)
+        == (old self).count(mark, cell) + times_put(patches[..done], mark, cell)
+    }
+
+    proof one_more_patch(patches, done)
+    @add_patch(patch)
+  }
+}
+
+inline fn Tiles.add_patch(edit self, patch: Patch) {
+  proved require every mark: Mark, cell: Cell {
+    @count(mark, cell) + Int(patch.puts(mark, cell)) <= max_count
+  }
+
+  claim every mark: Mark, cell: Cell {
+    @count(mark, cell) == (old self).count(mark, cell) + Int(patch.puts(mark, cell))
+  }
+
+  prove every column: Offset, row: Offset {
+    @count(:hit, cell_in(patch.tile, column, row)) + Int(has_bit(patch.hits[row], column))
+        <= max_count
+      and @count(:pass, cell_in(patch.tile, column, row)) + Int(has_bit(patch.passes[row], column))
+        <= max_count
+  }
+
+  edit tile = @by_key.get_or_insert(patch.tile, Tile { hits: Counters(), passes: Counters() })
+  prove every column: Offset, row: Offset {
+    tile.hits.count(column, row) == (old self).count(:hit, cell_in(patch.tile, column, row))
+      and tile.passes.count(column, row)
+        == (old self).count(:pass, cell_in(patch.tile, column, row))
+  }
+
+  tile.hits.increment(patch.hits)
+  tile.passes.increment(patch.passes)
+  prove tile.hits.count(first_column(patch.hits), first_row(patch.hits)) > 0
+    or tile.passes.count(first_column(patch.passes), first_row(patch.passes)) > 0
 }
 
 // Takes back patches that were added, and frees each tile that's left with no evidence.
 pub fn Tiles.remove(edit self, patches: [Patch]) {
-  for patch in patches {
-    edit tile = @by_key.get(patch.tile) else panic("a tile is kept while a scan touches it")
-    tile.hits.decrement(patch.hits)
-    tile.passes.decrement(patch.passes)
-    if tile.hits.are_all_zero() and tile.passes.are_all_zero() { @by_key.swap_remove(patch.tile) }
+  proved require every mark: Mark, cell: Cell {
+    @count(mark, cell) >= times_put(patches, mark, cell)
+  }
+
+  claim every mark: Mark, cell: Cell {
+    @count(mark, cell) == (old self).count(mark, cell) - times_put(patches, mark, cell)
+  }
+
+  for done, patch in patches {
+    invariant every _, tile in @by_key { not tile.is_empty() }
+    invariant every mark: Mark, cell: Cell {
+      count_in(@by_key, mark, cell)
+        == (old self).count(mark, cell) - times_put(patches[..done], mark, cell)
+    }
+
+    proof one_more_patch(patches, done)
+    @remove_patch(patch)
+  }
+}
+
+inline fn Tiles.remove_patch(edit self, patch: Patch) {
+  proved require every mark: Mark, cell: Cell { @count(mark, cell) >= Int(patch.puts(mark, cell)) }
+  claim every mark: Mark, cell: Cell {
+    @count(mark, cell) == (old self).count(mark, cell) - Int(patch.puts(mark, cell))
+  }
+
+  prove every column: Offset, row: Offset {
+    @count(:hit, cell_in(patch.tile, column, row)) >= Int(has_bit(patch.hits[row], column))
+      and @count(:pass, cell_in(patch.tile, column, row)) >= Int(has_bit(patch.passes[row], column))
+  }
+
+  prove @count(:hit, cell_in(patch.tile, first_column(patch.hits), first_row(patch.hits))) > 0
+    or @count(:pass, cell_in(patch.tile, first_column(patch.passes), first_row(patch.passes))) > 0
+
+  edit tile = @by_key.get(patch.tile) else panic("a tile is kept while a scan touches it")
+  prove every column: Offset, row: Offset {
+    tile.hits.count(column, row) == (old self).count(:hit, cell_in(patch.tile, column, row))
+      and tile.passes.count(column, row)
+        == (old self).count(:pass, cell_in(patch.tile, column, row))
+  }
+
+  tile.hits.decrement(patch.hits)
+  tile.passes.decrement(patch.passes)
+  if tile.is_empty() { @by_key.swap_remove(patch.tile) }
+}
+
+proof fn one_more_patch(patches: [Patch], done: Int) {
+  require 0 <= done < patches.size
+  claim every mark: Mark, cell: Cell {
+    times_put(patches[..done + 1], mark, cell)
+      == times_put(patches[..done], mark, cell) + Int(patches[done].puts(mark, cell))
+  }
+
+  claim every mark: Mark, cell: Cell {
+    times_put(patches[..done + 1], mark, cell) <= times_put(patches, mark, cell)
   }
 }

@@ -16,23 +16,6 @@ spec fn place_value(level: Int) -> Int {
   if level <= 0 { 1 } else { 2 * place_value(level - 1) }
 }
 
-// Where to find a marked cell in a bitmap that isn't blank.
-spec fn first_row(bitmap: Bitmap) -> Offset {
-  opaque
-
-  claim is_blank(bitmap) or bitmap[result] != 0
-
-  bitmap.find_where(word => word != 0) else 0
-}
-
-spec fn first_column(bitmap: Bitmap) -> Offset {
-  opaque
-
-  claim is_blank(bitmap) or has_bit(bitmap[first_row(bitmap)], result)
-
-  bitmap[first_row(bitmap)].trailing_zeros() % tile_side
-}
-
 proof fn top_plane_counts(planes: [Bitmap], column: Offset, row: Offset) {
   require planes.size > 0
 
