@@ -4,9 +4,10 @@
 // run of bits for each row that it crosses. A steep beam would cross many rows, so it's drawn with
 // x and y swapped into a second bitmap, which is transposed at the end.
 import ./grid {
-  Beams, Bitmap, Cell, Point, TileKey, blank, has_cell, is_blank, offset_in_tile, tile_bits,
-  tile_side, unit_bits, units_per_cell,
+  Beams, Bitmap, Cell, Point, TileKey, blank, has_cell, is_blank, offset_in_tile, tile_side,
+  unit_bits,
 }
+import ./pen { Pen }
 
 // The two kinds of evidence.
 pub spec type Mark = hit | pass
@@ -106,79 +107,13 @@ fn Sketch.mark_hit(edit self, cell: Cell) {
 inline fn Sketch.mark_passes(edit self, a: Point, b: Point, is_steep: Bool) {
   if a.x == b.x { return }
 
-  // The line is drawn from left to right, and mirrored if need be so that it never falls. The
-  // mirror image of row n is row ~n, so an exclusive or with `mirror` turns a row back.
-  (left, right) = if a.x < b.x { (a, b) } else { (b, a) }
-  mirror = if right.y < left.y { -1 } else { 0 }
-  (bottom, top) = if right.y < left.y { (-left.y, -right.y) } else { (left.y, right.y) }
-
-  var row = bottom >> unit_bits, column = left.x >> unit_bits
-  last_row = max(row, (top - 1) >> unit_bits)
-  last_column = (right.x - 1) >> unit_bits
-  var exit = first_exit(left.x, bottom, right.x - left.x, max(top - bottom, 1))
-
-  // Each pass draws the part of the line that's in one tile.
+  var pen = Pen(a, b)
   loop {
-    tile_x = column >> tile_bits
-    tile_y = (row ^ mirror) >> tile_bits
-    edit marks = @marks(
-      if is_steep {
-        TileKey { x: i32(tile_y), y: i32(tile_x) }
-      } else {
-        TileKey { x: i32(tile_x), y: i32(tile_y) }
-      }
-    )
+    decreases pen.distance_left()
+
+    tile = pen.tile()
+    edit marks = @marks(if is_steep { TileKey { x: tile.y, y: tile.x } } else { tile })
     edit bitmap = if is_steep { marks.steep_passes } else { marks.flat_passes }
-
-    next_tile_column = (tile_x + 1) << tile_bits
-    next_tile_row = ((row >> tile_bits) + 1) << tile_bits
-    stop_row = min(next_tile_row, last_row)
-    while row < stop_row and exit.column < next_tile_column {
-      // If the line leaves this row exactly at a corner, it doesn't touch the cell to the right.
-      bitmap[offset_in_tile(row ^ mirror)] |= run(column, exit.column, exit.remainder > 0)
-      column = exit.column
-      row += 1
-      exit.advance()
-    }
-
-    if row == next_tile_row { continue }
-
-    if row == last_row and last_column < next_tile_column {
-      bitmap[offset_in_tile(row ^ mirror)] |= run(column, last_column, true)
-      return
-    }
-
-    bitmap[offset_in_tile(row ^ mirror)] |= run(column, tile_side - 1, true)
-    column = next_tile_column
+    if not pen.draw_tile(edit bitmap) { return }
   }
-}
-
-// The bits of a row from one column to another in the same tile.
-inline fn run(from: Int, to: Int, includes_end: Bool) -> u64 {
-  ((u64(1) + u64(Int(includes_end))) <<% offset_in_tile(to)) -% (u64(1) << offset_in_tile(from))
-}
-
-// Where a rising line leaves its current row: at `column + remainder / denominator`, exactly. The
-// steps say how far that moves from one row to the next.
-type Exit { column: Int, remainder: Int, denominator: Int, column_step: Int, remainder_step: Int }
-
-// Starts with the row of (x, y), for a line that goes `width` to the right as it rises by `height`.
-inline fn first_exit(x: Int, y: Int, width: Int, height: Int) -> Exit {
-  rise_to_edge = units_per_cell - (y & (units_per_cell - 1))
-  numerator = (x & (units_per_cell - 1)) * height + rise_to_edge * width
-  denominator = height * units_per_cell
-  Exit {
-    column: (x >> unit_bits) + numerator / denominator,
-    remainder: numerator % denominator,
-    denominator,
-    column_step: width / height,
-    remainder_step: (width % height) * units_per_cell,
-  }
-}
-
-inline fn Exit.advance(edit self) {
-  remainder = @remainder + @remainder_step
-  has_carry = remainder >= @denominator
-  @remainder = if has_carry { remainder - @denominator } else { remainder }
-  @column += @column_step + Int(has_carry)
 }
