@@ -37,8 +37,16 @@ pub fn Fan.is_return(self, range: F32) -> Bool {
 
 // Returns the nearest point on the grid, or none if the position is beyond it or isn't a number.
 pub fn nearest_point(x: F64, y: F64, cell_size: F64) -> Point? {
+  spec across = (x / cell_size * 256.0).round_half_even().to_int()
+  spec up = (y / cell_size * 256.0).round_half_even().to_int()
+
+  claim if result is some(point) { across == point.x and up == point.y }
+  claim (result is not none) == (is_on_grid(across) and is_on_grid(up))
+
   on_grid(to_units(x, cell_size), to_units(y, cell_size))
 }
+
+spec fn is_on_grid(units: Int?) -> Bool { units is some(number) and number.abs() <= 256 << 30 }
 
 inline fn to_units(position: F64, cell_size: F64) -> F64 {
   (position / cell_size * F64(units_per_cell)).round_half_even()
@@ -48,7 +56,42 @@ inline fn on_grid(x: F64, y: F64) -> Point? {
   Point { x: try x.to_int(-max_units, max_units), y: try y.to_int(-max_units, max_units) }
 }
 
+// Where one of a fan's beams ends, or none if that's off the grid.
+pub spec fn end_of(pose: Pose, fan: Fan, cell_size: F64, beam: Int) -> Point? {
+  require 0 <= beam < fan.ranges.size
+
+  angle = pose.heading + fan.first_angle + F64(beam) * fan.angle_step
+  range = F64(fan.ranges[beam])
+  nearest_point(pose.x + range * angle.cos(), pose.y + range * angle.sin(), cell_size)
+}
+
+// Whether a beam that came back ends at this point.
+pub spec fn has_return_at(pose: Pose, fan: Fan, cell_size: F64, end: Point) -> Bool {
+  any beam, range in fan.ranges {
+    fan.is_return(range) and end_of(pose, fan, cell_size, beam) == end
+  }
+}
+
+// The scans that have to be accepted. The limits are those in NOTES.md.
+pub spec fn is_drawable(pose: Pose, fan: Fan, cell_size: F64) -> Bool {
+  nearest_point(pose.x, pose.y, cell_size) is not none
+    and (pose.heading + fan.first_angle).abs() <= 1e15
+    and (fan.angle_step * F64(fan.ranges.size)).abs() <= 1e15
+    and fan.max_range > 0
+    and every beam, range in fan.ranges {
+      if fan.is_return(range) { end_of(pose, fan, cell_size, beam) is not none }
+    }
+}
+
 pub fn aim(pose: Pose, fan: Fan, cell_size: F64) -> Beams fails BadScan {
+  claim succeeds == is_drawable(pose, fan, cell_size)
+  claim if succeeds { nearest_point(pose.x, pose.y, cell_size) == result.origin }
+  claim if succeeds {
+    every end: Point {
+      result.ends.has(end) == has_return_at(pose, fan, cell_size, end)
+    }
+  }
+
   claim if succeeds {
     result.ends.size == fan.ranges.count(range => fan.is_return(range))
   }
@@ -63,6 +106,16 @@ pub fn aim(pose: Pose, fan: Fan, cell_size: F64) -> Beams fails BadScan {
   var ends = List<Point>()
   ends.reserve(fan.ranges.size)
   for beam, range in fan.ranges {
+    invariant every end: Point {
+      ends.has(end) == any done in 0..beam {
+        fan.is_return(fan.ranges[done]) and end_of(pose, fan, cell_size, done) == end
+      }
+    }
+
+    invariant every done in 0..beam {
+      if fan.is_return(fan.ranges[done]) { end_of(pose, fan, cell_size, done) is not none }
+    }
+
     if fan.is_return(range) {
       ends.push(on_grid(xs[beam], ys[beam]) else fail :beam_off_grid(beam))
     }
@@ -74,8 +127,19 @@ pub fn aim(pose: Pose, fan: Fan, cell_size: F64) -> Beams fails BadScan {
 // Works out where every beam ends, in units. It includes those with no return, whose answers mean
 // nothing, since a loop with no tests can be vectorized.
 simd fn project(pose: Pose, fan: Fan, first_angle: F64, cell_size: F64) -> (List<F64>, List<F64>) {
+  proved require identical(first_angle, pose.heading + fan.first_angle)
+  claim result.0.size == fan.ranges.size and result.1.size == fan.ranges.size
+  claim every beam in 0..fan.ranges.size {
+    on_grid(result.0[beam], result.1[beam]) == end_of(pose, fan, cell_size, beam)
+  }
+
   var xs = List.filled(fan.ranges.size, 0.0), ys = List.filled(fan.ranges.size, 0.0)
   for beam, range in fan.ranges {
+    invariant xs.size == fan.ranges.size and ys.size == fan.ranges.size
+    invariant every done in 0..beam {
+      on_grid(xs[done], ys[done]) == end_of(pose, fan, cell_size, done)
+    }
+
     angle = first_angle + F64(beam) * fan.angle_step
     xs[beam] = to_units(pose.x + F64(range) * angle.cos(), cell_size)
     ys[beam] = to_units(pose.y + F64(range) * angle.sin(), cell_size)
