@@ -5,10 +5,11 @@
 
 pub module
 
-import ./src/footprint { Patch, rasterize }
-import ./src/grid
+import ./src/footprint { Mark, Patch, rasterize, times_put }
+import ./src/geometry { ends_in, runs_through }
+import ./src/grid { Point }
 import ./src/picture
-import ./src/sensor { aim }
+import ./src/sensor { aim, has_return_at, is_drawable }
 import ./src/states
 import ./src/tiles { Tiles }
 
@@ -34,14 +35,48 @@ ScanId is Equal
 
 pub data Scan { pose: Pose, fan: Fan }
 
+// What a scan does to a cell, which is SPEC.md's first two rules. It leaves at most one mark, a hit
+// wins over a pass, and only beams with returns count.
+spec fn Scan.mark(self, cell_size: F64, cell: Cell) -> Mark? {
+  opaque
+  origin = sensor.nearest_point(@pose.x, @pose.y, cell_size) else return none
+  is_hit = any end: Point {
+    has_return_at(@pose, @fan, cell_size, end) and ends_in(origin, end, cell.x, cell.y)
+  }
+
+  is_passed = any end: Point {
+    has_return_at(@pose, @fan, cell_size, end) and runs_through(origin, end, cell.x, cell.y)
+  }
+
+  if is_hit { :hit } else if is_passed { :pass } else { none }
+}
+
 pub type FloorMap {
   pub readonly cell_size: F64,
   tiles: Tiles,
   scans: Map<ScanId, Scan>,
   next_number: Int,
 }
+  // The counts are those of the scans that the map holds now, whatever it held before. That's
+  // SPEC.md's third rule.
+  claim every mark: Mark, cell: Cell {
+    @tiles.count(mark, cell) == @scans.values().count(scan => scan.mark(@cell_size, cell) == mark)
+  }
+  claim every _, scan in @scans { is_drawable(scan.pose, scan.fan, @cell_size) }
   claim every id, _ in @scans { id.number < @next_number }
-  claim every pub method { @next_number >= old @next_number }
+  claim every pub method {
+    @next_number >= old @next_number and identical(@cell_size, old @cell_size)
+  }
+
+// The evidence for a cell, without what a scan adds to it.
+spec fn FloorMap.evidence_apart_from(self, scan: Scan, cell: Cell) -> (Int, Int) {
+  mark = scan.mark(@cell_size, cell)
+  (@evidence(cell).hits - Int(mark == :hit), @evidence(cell).passes - Int(mark == :pass))
+}
+
+spec fn FloorMap.counts(self, cell: Cell) -> (Int, Int) {
+  (@evidence(cell).hits, @evidence(cell).passes)
+}
 
 pub data BadCellSize {}
 
@@ -57,12 +92,24 @@ UnknownScan is Shown {
 
 // Makes a map in which nothing has been seen. `cell_size` is the length of a cell's side.
 pub fn FloorMap.new(cell_size: F64) -> FloorMap fails BadCellSize {
+  claim succeeds == (0.0 < cell_size < F64.infinity())
+  claim if succeeds {
+    identical(result.cell_size, cell_size) and result.scan_count() == 0
+  }
+
   if not (cell_size > 0.0 and cell_size.is_finite()) { fail BadCellSize {} }
   FloorMap { cell_size, tiles: Tiles(), scans: Map(), next_number: 0 }
 }
 
 // Draws a scan, and keeps its readings so that it can be taken back.
 pub fn FloorMap.add(edit self, pose: Pose, take fan: Fan) -> ScanId fails BadScan {
+  claim succeeds == is_drawable(pose, fan, @cell_size)
+  claim if succeeds {
+    every cell: Cell {
+      @evidence_apart_from(Scan { pose, fan }, cell) == (old self).counts(cell)
+    }
+  }
+
   claim if fails { identical(self, old self) }
   claim if succeeds {
     (old self).scan(result) is none and identical(@scan(result), some(Scan { pose, fan: old fan }))
@@ -77,7 +124,8 @@ pub fn FloorMap.add(edit self, pose: Pose, take fan: Fan) -> ScanId fails BadSca
   // Since next_number never falls, no earlier scan had this id, even one that was withdrawn.
   claim if succeeds { old @next_number <= result.number < @next_number }
 
-  @tiles.add(rasterize(aim(pose, fan, @cell_size)))
+  patches = patches_of(pose, fan, @cell_size)
+  @tiles.add(patches)
   id = ScanId { number: @next_number }
   @next_number += 1
   @scans[id] = Scan { pose, fan }
@@ -89,6 +137,12 @@ pub fn FloorMap.add(edit self, pose: Pose, take fan: Fan) -> ScanId fails BadSca
 pub fn FloorMap.withdraw(edit self, id: ScanId) -> Scan fails UnknownScan {
   claim fails == ((old self).scan(id) is none)
   claim if fails { identical(self, old self) }
+  claim if succeeds {
+    every cell: Cell {
+      @counts(cell) == (old self).evidence_apart_from(result, cell)
+    }
+  }
+
   claim if succeeds {
     identical(some(result), (old self).scan(id)) and @scan(id) is none
   }
@@ -105,6 +159,15 @@ pub fn FloorMap.withdraw(edit self, id: ScanId) -> Scan fails UnknownScan {
 // Removes a scan, and draws it again from another pose. It keeps its id. If the new pose is
 // refused, the scan stays where it was.
 pub fn FloorMap.correct(edit self, id: ScanId, pose: Pose) fails UnknownScan | BadScan {
+  claim succeeds
+    == ((old self).scan(id) is some(before) and is_drawable(pose, before.fan, @cell_size))
+  claim if succeeds and (old self).scan(id) is some(before) {
+    every cell: Cell {
+      @evidence_apart_from(Scan { ..before, pose }, cell)
+        == (old self).evidence_apart_from(before, cell)
+    }
+  }
+
   claim if fails { identical(self, old self) }
   claim if succeeds {
     (old self).scan(id) is some(before) and identical(@scan(id), some(Scan { ..before, pose }))
@@ -118,16 +181,31 @@ pub fn FloorMap.correct(edit self, id: ScanId, pose: Pose) fails UnknownScan | B
 
   // Adding comes first, since it's the step that can fail, and it saves freeing a tile that both
   // poses touch.
-  @tiles.add(rasterize(aim(pose, scan.fan, @cell_size)))
+  @tiles.add(patches_of(pose, scan.fan, @cell_size))
   @tiles.remove(patches_of_drawn(scan, @cell_size))
   scan.pose = pose
+}
+
+fn patches_of(pose: Pose, fan: Fan, cell_size: F64) -> List<Patch> fails BadScan {
+  claim succeeds == is_drawable(pose, fan, cell_size)
+  claim if succeeds { are_marks_of(result, Scan { pose, fan }, cell_size) }
+
+  rasterize(aim(pose, fan, cell_size))
+}
+
+spec fn are_marks_of(patches: [Patch], scan: Scan, cell_size: F64) -> Bool {
+  every mark: Mark, cell: Cell {
+    times_put(patches, mark, cell) == Int(scan.mark(cell_size, cell) == mark)
+  }
 }
 
 // A scan's patches would usually take more room than its readings, so they aren't kept. They come
 // out the same, as they depend on nothing but the scan and the cell size.
 fn patches_of_drawn(scan: Scan, cell_size: F64) -> List<Patch> {
-  beams = aim(scan.pose, scan.fan, cell_size) catch _ { panic("a stored scan was accepted before") }
-  rasterize(beams)
+  proved require is_drawable(scan.pose, scan.fan, cell_size)
+  claim are_marks_of(result, scan, cell_size)
+
+  patches_of(scan.pose, scan.fan, cell_size) catch _ { panic("a stored scan was accepted before") }
 }
 
 // Returns a scan as it's now drawn, or none if it isn't in the map.
@@ -138,10 +216,22 @@ pub fn FloorMap.scan_count(self) -> Size { @scans.size }
 // How many tiles of 64 by 64 cells hold evidence. The others take no memory.
 pub fn FloorMap.tile_count(self) -> Size { @tiles.by_key.size }
 
-pub fn FloorMap.evidence(self, cell: Cell) -> Evidence { @tiles.evidence(cell) }
+pub fn FloorMap.evidence(self, cell: Cell) -> Evidence {
+  claim result.hits == @scans.values().count(scan => scan.mark(@cell_size, cell) == :hit)
+  claim result.passes == @scans.values().count(scan => scan.mark(@cell_size, cell) == :pass)
+
+  @tiles.evidence(cell)
+}
 
 // Returns the cell that holds a position, or none if that's off the grid or isn't a number.
 pub fn FloorMap.cell_at(self, x: F64, y: F64) -> Cell? {
+  spec nearest = sensor.nearest_point(x, y, @cell_size)
+
+  claim (result is none) == (nearest is none)
+  claim if result is some(cell) and nearest is some(point) {
+    0 <= point.x - 256 * cell.x < 256 and 0 <= point.y - 256 * cell.y < 256
+  }
+
   point = try sensor.nearest_point(x, y, @cell_size)
   Cell { x: i32(point.x >> grid.unit_bits), y: i32(point.y >> grid.unit_bits) }
 }
