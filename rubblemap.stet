@@ -238,6 +238,16 @@ pub fn FloorMap.cell_at(self, x: F64, y: F64) -> Cell? {
 
 // Returns the state that a picture would show for a cell.
 pub fn FloorMap.state(self, cell: Cell, thresholds: Thresholds = Thresholds {}) -> State {
+  spec is_hit = @scans.values().any(scan => scan.mark(@cell_size, cell) == :hit)
+  spec is_passed = @scans.values().any(scan => scan.mark(@cell_size, cell) == :pass)
+
+  // Nobody is sent where no scan in the map has seen through, or by default where one found a wall.
+  claim if result is :open { is_passed and (thresholds.open_up_to > 0 or not is_hit) }
+
+  // A withdrawn scan leaves no wall behind, and nothing that was seen is hidden.
+  claim if result is :blocked | :disputed { is_hit }
+  claim (result is :unseen) == not (is_hit or is_passed)
+
   states.judge(@evidence(cell), thresholds)
 }
 
@@ -254,6 +264,15 @@ pub fn FloorMap.picture(
   thresholds: Thresholds = Thresholds {},
   max_cells: Size = 1 << 30,
 ) -> Picture fails TooLarge {
+  spec whole = area else @bounds() else Area { low: Cell { x: 0, y: 0 }, high: Cell { x: 0, y: 0 } }
+
+  claim fails == (whole.width() * whole.height() > max_cells)
+  claim if succeeds {
+    result.area == whole and every cell: Cell {
+      result.at(cell) == if whole.has(cell) { some(@state(cell, thresholds)) } else { none }
+    }
+  }
+
   origin = Cell { x: 0, y: 0 }
   shown = area else @bounds() else Area { low: origin, high: origin }
   picture.paint(@tiles, shown, thresholds, max_cells)

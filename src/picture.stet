@@ -2,7 +2,9 @@
 import ./grid { Cell, Offset, TileKey, offset_in_tile, tile_side }
 import ./png
 import ./states { State, Thresholds, judge }
-import ./tiles { Tile, Tiles }
+import ./tiles { Evidence, Tile, Tiles }
+
+part proofs/picture
 
 // A rectangle of cells, which includes both its lower left corner and its upper right.
 pub data Area { low: Cell, high: Cell } where low.x <= high.x and low.y <= high.y
@@ -12,11 +14,14 @@ pub fn Area.width(self) -> Size { Int(@high.x) - @low.x + 1 }
 pub fn Area.height(self) -> Size { Int(@high.y) - @low.y + 1 }
 
 pub fn Area.has(self, cell: Cell) -> Bool {
+  claim result == (0 <= cell.x - @low.x < @width() and 0 <= cell.y - @low.y < @height())
+
   @low.x <= cell.x <= @high.x and @low.y <= cell.y <= @high.y
 }
 
 // `states` is in the order of an image: the top row first, and each row from left to right.
 pub type Picture { pub readonly area: Area, pub readonly states: List<State> }
+  claim @states.size == @area.width() * @area.height()
 
 pub data TooLarge { area: Area, max_cells: Size }
 
@@ -28,7 +33,12 @@ TooLarge is Shown {
 
 // Returns none for a cell that's outside the picture.
 pub fn Picture.at(self, cell: Cell) -> State? {
-  if @area.has(cell) { @states[position(@area, cell.x, cell.y)] } else { none }
+  claim (result is not none) == @area.has(cell)
+  claim if @area.has(cell) {
+    result == @states[(@area.high.y - cell.y) * @area.width() + (cell.x - @area.low.x)]
+  }
+
+  if @area.has(cell) { @states[position(@area, cell)] } else { none }
 }
 
 // Returns a line for each row, with each state's symbol.
@@ -51,8 +61,11 @@ pub fn Picture.to_png(self) -> List<u8> {
   png.encode(width, @area.height(), palette, (column, row) => Int(@states[row * width + column]))
 }
 
-fn position(area: Area, x: Int, y: Int) -> Int {
-  (area.high.y - y) * area.width() + (x - area.low.x)
+fn position(area: Area, cell: Cell) -> Int {
+  proved require area.has(cell) and area.width() * area.height() <= 1 << 56
+  claim result == index_of(area, cell)
+
+  (Int(area.high.y) - cell.y) * area.width() + (Int(cell.x) - area.low.x)
 }
 
 // The smallest area that holds all the evidence.
@@ -92,10 +105,34 @@ fn around(a: Area, b: Area) -> Area {
 
 pub fn paint(tiles: Tiles, area: Area, thresholds: Thresholds, max_cells: Size) -> Picture
     fails TooLarge {
+  claim fails == (area.width() * area.height() > max_cells)
+  claim if succeeds { result.area == area }
+  claim if succeeds {
+    every cell: Cell {
+      if area.has(cell) { result.at(cell) == judge(tiles.evidence(cell), thresholds) }
+    }
+  }
+
   if area.width() > max_cells / area.height() { fail TooLarge { area, max_cells } }
 
   var cells = List.filled(area.width() * area.height(), State.unseen)
-  for key, tile in tiles.by_key { paint_tile(edit cells, area, key, tile, thresholds) }
+  for key, tile in tiles.by_key {
+    invariant cells.size == area.width() * area.height()
+    invariant every cell: Cell {
+      is_done = tiles.by_key.has(grid.tile_of(cell)) and not _rest.has(grid.tile_of(cell))
+      if area.has(cell) {
+        cells[index_of(area, cell)]
+          == if is_done {
+            state_in(tiles.by_key[grid.tile_of(cell)], cell, thresholds)
+          } else {
+            :unseen
+          }
+      }
+    }
+
+    paint_tile(edit cells, area, key, tile, thresholds)
+  }
+
   Picture { area, states: cells }
 }
 
@@ -106,6 +143,18 @@ simd fn paint_tile(
   tile: Tile,
   thresholds: Thresholds,
 ) {
+  proved require cells.size == area.width() * area.height()
+  claim every cell: Cell {
+    if area.has(cell) {
+      cells[index_of(area, cell)]
+        == if grid.tile_of(cell) == key {
+          state_in(tile, cell, thresholds)
+        } else {
+          (old cells)[index_of(area, cell)]
+        }
+    }
+  }
+
   (tile_left, tile_bottom) = (Int(key.x) * tile_side, Int(key.y) * tile_side)
   (left, right) = (max(tile_left, area.low.x), min(tile_left + tile_side - 1, area.high.x))
   (bottom, top) = (max(tile_bottom, area.low.y), min(tile_bottom + tile_side - 1, area.high.y))
@@ -113,13 +162,44 @@ simd fn paint_tile(
 
   hit = tile.hits.above_zero()
   passed = tile.passes.above_zero()
-  for y in bottom..=top {
+  for y in bottom..top + 1 {
+    invariant every cell: Cell {
+      if area.has(cell) {
+        cells[index_of(area, cell)]
+          == if grid.tile_of(cell) == key and cell.y < y {
+            state_in(tile, cell, thresholds)
+          } else {
+            (old cells)[index_of(area, cell)]
+          }
+      }
+    }
+
     row = offset_in_tile(y)
     line = paint_row(tile, row, hit[row], passed[row], thresholds)
-    cells[position(area, left, y)..position(area, right, y) + 1].copy_from(
-      line[left - tile_left..right - tile_left + 1]
+    put_run(
+      edit cells,
+      area,
+      Cell { x: i32(left), y: i32(y) },
+      line[left - tile_left..right - tile_left + 1],
     )
   }
+}
+
+// Copies states to a cell and those to its right.
+inline fn put_run(edit cells: [State], area: Area, first: Cell, run: [State]) {
+  proved require cells.size == area.width() * area.height()
+  proved require area.has(first) and 0 < run.size <= area.high.x - first.x + 1
+  claim every cell: Cell {
+    is_in_run = cell.y == first.y and 0 <= cell.x - first.x < run.size
+    if area.has(cell) {
+      cells[index_of(area, cell)]
+        == if is_in_run { run[cell.x - first.x] } else { (old cells)[index_of(area, cell)] }
+    }
+  }
+
+  proof run_is_in_one_row(area, first, run.size)
+  start = position(area, first)
+  cells[start..start + run.size].copy_from(run)
 }
 
 // Only a cell with both kinds of evidence needs its counts read, and most are far from any wall.
@@ -130,14 +210,39 @@ inline fn paint_row(
   passed: u64,
   thresholds: Thresholds,
 ) -> [State; tile_side] {
+  proved require every column: Offset {
+    has_bit(hit, column) == (tile.hits.count(column, row) > 0)
+      and has_bit(passed, column) == (tile.passes.count(column, row) > 0)
+  }
+
+  claim every column: Offset { result[column] == state_at(tile, column, row, thresholds) }
+
   var line = [State.unseen; tile_side]
   for column in 0..tile_side {
+    invariant every done in 0..column {
+      line[done] == if has_bit(passed, done) { :open } else { :unseen }
+    }
+
     line[column] = if ((passed >> column) & 1) == 1 { :open } else { :unseen }
   }
 
   var remaining = hit
   while remaining != 0 {
+    invariant every column: Offset {
+      if has_bit(remaining, column) {
+        has_bit(hit, column)
+          and line[column] == if has_bit(passed, column) { :open } else { :unseen }
+      } else {
+        line[column] == state_at(tile, column, row, thresholds)
+      }
+    }
+
     column = remaining.trailing_zeros()
+    prove has_bit(remaining, column)
+    prove every other: Offset {
+      has_bit(remaining & (remaining - 1), other) == (has_bit(remaining, other) and other != column)
+    }
+
     remaining &= remaining - 1
     line[column] = if line[column] is :open {
       judge(tile.evidence(column, row), thresholds)
