@@ -252,7 +252,15 @@ pub fn FloorMap.state(self, cell: Cell, thresholds: Thresholds = Thresholds {}) 
 }
 
 // Returns the smallest area that holds every cell that's been seen, or none if there are none.
-pub fn FloorMap.bounds(self) -> Area? { picture.bounds(@tiles) }
+pub fn FloorMap.bounds(self) -> Area? {
+  claim every cell: Cell {
+    @state(cell) is :unseen or (result is some(area) and area.has(cell))
+  }
+
+  claim if result is some(area) { picture.is_tight(area, @tiles) }
+
+  picture.bounds(@tiles)
+}
 
 // Shows an area of the map, or by default its bounds. For an empty map that's just cell (0, 0).
 //

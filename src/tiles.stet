@@ -21,6 +21,10 @@ pub type Tiles { pub readonly by_key: Map<TileKey, Tile> }
 
 pub spec fn Tiles.count(self, mark: Mark, cell: Cell) -> Int { count_in(@by_key, mark, cell) }
 
+pub spec fn Tiles.has_seen(self, cell: Cell) -> Bool {
+  @count(:hit, cell) > 0 or @count(:pass, cell) > 0
+}
+
 spec fn count_in(by_key: Map<TileKey, Tile>, mark: Mark, cell: Cell) -> Int {
   tile = by_key.get(grid.tile_of(cell)) else return 0
   counters = if mark is :hit { tile.hits } else { tile.passes }
