@@ -5,6 +5,10 @@
 
 pub module
 
+// Every index, sum and conversion in the package has to be proved safe, apart from the count of
+// ids.
+must only panic explicitly
+
 import ./src/footprint { Mark, Patch, rasterize, times_put }
 import ./src/geometry { ends_in, runs_through }
 import ./src/grid { Point }
@@ -103,6 +107,8 @@ pub fn FloorMap.new(cell_size: F64) -> FloorMap fails BadCellSize {
 
 // Draws a scan, and keeps its readings so that it can be taken back.
 pub fn FloorMap.add(edit self, pose: Pose, take fan: Fan) -> ScanId fails BadScan {
+  claim terminates
+  claim never panics except [FloorMap.add]  // Its count of ids would overflow after 2^63 scans.
   claim succeeds == is_drawable(pose, fan, @cell_size)
   claim if succeeds {
     every cell: Cell {
@@ -135,6 +141,8 @@ pub fn FloorMap.add(edit self, pose: Pose, take fan: Fan) -> ScanId fails BadSca
 // Takes a scan out and returns it. Every count is then what it would be had the scan never been
 // added.
 pub fn FloorMap.withdraw(edit self, id: ScanId) -> Scan fails UnknownScan {
+  claim terminates
+  claim never panics
   claim fails == ((old self).scan(id) is none)
   claim if fails { identical(self, old self) }
   claim if succeeds {
@@ -159,6 +167,8 @@ pub fn FloorMap.withdraw(edit self, id: ScanId) -> Scan fails UnknownScan {
 // Removes a scan, and draws it again from another pose. It keeps its id. If the new pose is
 // refused, the scan stays where it was.
 pub fn FloorMap.correct(edit self, id: ScanId, pose: Pose) fails UnknownScan | BadScan {
+  claim terminates
+  claim never panics
   claim succeeds
     == ((old self).scan(id) is some(before) and is_drawable(pose, before.fan, @cell_size))
   claim if succeeds and (old self).scan(id) is some(before) {
@@ -205,7 +215,7 @@ fn patches_of_drawn(scan: Scan, cell_size: F64) -> List<Patch> {
   proved require is_drawable(scan.pose, scan.fan, cell_size)
   claim are_marks_of(result, scan, cell_size)
 
-  patches_of(scan.pose, scan.fan, cell_size) catch _ { panic("a stored scan was accepted before") }
+  patches_of(scan.pose, scan.fan, cell_size) catch _ { never }
 }
 
 // Returns a scan as it's now drawn, or none if it isn't in the map.
@@ -274,6 +284,8 @@ pub fn FloorMap.picture(
 ) -> Picture fails TooLarge {
   spec whole = area else @bounds() else Area { low: Cell { x: 0, y: 0 }, high: Cell { x: 0, y: 0 } }
 
+  claim terminates
+  claim never panics
   claim fails == (whole.width() * whole.height() > max_cells)
   claim if succeeds {
     result.area == whole and every cell: Cell {

@@ -208,7 +208,7 @@ inline fn Sketch.mark_passes(edit self, a: Point, b: Point, is_steep: Bool) {
 
   var pen = Pen(a, b)
   loop {
-    decreases pen.distance_left()
+    decreases (grid.max_units - pen.row, grid.max_units - pen.column)
     invariant every entry in @recent {
       entry.tile == nowhere or @tiles.position(entry.tile) == entry.position
     }
@@ -226,7 +226,10 @@ inline fn Sketch.mark_passes(edit self, a: Point, b: Point, is_steep: Bool) {
 
 // Draws the part of a line that's in the pen's tile. Returns false if that was the last.
 inline fn Sketch.mark_tile(edit self, edit pen: Pen, is_steep: Bool) -> Bool {
-  claim if result { pen.distance_left() < (old pen).distance_left() }
+  claim if result {
+    pen.row > old pen.row or (pen.row == old pen.row and pen.column > old pen.column)
+  }
+
   claim every layer: Layer, cell: Cell {
     drawn = as_drawn(cell, is_steep)
     is_mine = layer == passes_layer(is_steep)

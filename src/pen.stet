@@ -10,8 +10,8 @@ part proofs/pen
 // The line is drawn from left to right, and mirrored if need be so that it never falls. The mirror
 // image of row n is row ~n, so an exclusive or with `mirror` turns a row back.
 pub type Pen {
-  column: Int,
-  row: Int,
+  pub readonly column: Int,
+  pub readonly row: Int,
   last_column: Int,
   last_row: Int,
   mirror: Int,
@@ -25,12 +25,6 @@ pub type Pen {
 // Whether a cell is one of the line's, and is yet to be drawn.
 pub spec fn Pen.has_ahead(self, column: Int, row: Int) -> Bool {
   @line.has_from(@column, @row, column, mirrored(row, @mirror))
-}
-
-pub spec fn Pen.distance_left(self) -> Int {
-  claim result >= 0
-
-  (@last_column - @column) + (@last_row - @row)
 }
 
 pub inline fn Pen.new(a: Point, b: Point) -> Pen {
@@ -79,7 +73,10 @@ pub inline fn Pen.tile(self) -> TileKey {
 pub inline fn Pen.draw_tile(edit self, edit bitmap: Bitmap) -> Bool {
   spec tile = (old self).tile()
 
-  claim if result { @distance_left() < (old self).distance_left() }
+  claim if result {
+    @row > old @row or (@row == old @row and @column > old @column)
+  }
+
   claim every column: i32, row: i32 {
     is_ahead = result and @has_ahead(column, row)
     was_ahead = (old self).has_ahead(column, row)

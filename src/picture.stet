@@ -56,9 +56,8 @@ pub fn Picture.to_text(self) -> Text {
 pub fn Picture.to_png(self) -> List<u8> {
   require @area.width() < 1 << 31, @area.height() < 1 << 31  // PNG allows no more.
 
-  width = @area.width()
   palette = State.all.map(state => state.color)
-  png.encode(width, @area.height(), palette, (column, row) => Int(@states[row * width + column]))
+  png.encode(@area.width(), @area.height(), palette, @states, state => Int(state))
 }
 
 fn position(area: Area, cell: Cell) -> Int {

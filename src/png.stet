@@ -10,13 +10,16 @@ pub type PaletteIndex = Int where 0 <= it < 4
 const max_block_size = 65_535
 const adler_modulus = 65_521
 
-// Each color is 0xRRGGBB. `pixel` is given a column and a row, counted from the top left.
-pub fn encode(
+// Each color is 0xRRGGBB. The pixels are in rows, from the top left.
+pub fn encode<Pixel>(
   width: Side,
   height: Side,
   palette: [u32],
-  pixel: fn(Int, Int) -> PaletteIndex,
+  pixels: [Pixel],
+  color_of: fn(Pixel) -> PaletteIndex,
 ) -> List<u8> {
+  require palette.size <= 4, pixels.size == width * height
+
   var header = List<u8>()
   header.put_be32(u32(width))
   header.put_be32(u32(height))
@@ -25,19 +28,27 @@ pub fn encode(
   var file: List<u8> = [0x89, 'P', 'N', 'G', '\r', '\n', 0x1a, '\n']
   put_chunk(edit file, "IHDR", header)
   put_chunk(edit file, "PLTE", palette.flat_map(color => copy color.be_bytes()[1..]))
-  stream = zlib_stored(scanlines(width, height, pixel))
+  stream = zlib_stored(scanlines(width, height, pixels, color_of))
   for piece in stream.chunks(1 << 20) { put_chunk(edit file, "IDAT", piece) }
   put_chunk(edit file, "IEND", [])
   file
 }
 
 // Each line starts with a 0, which says that it isn't filtered.
-fn scanlines(width: Side, height: Side, pixel: fn(Int, Int) -> PaletteIndex) -> List<u8> {
+fn scanlines<Pixel>(
+  width: Side,
+  height: Side,
+  pixels: [Pixel],
+  color_of: fn(Pixel) -> PaletteIndex,
+) -> List<u8> {
+  require pixels.size == width * height
+
   line_size = 1 + width.ceil_div(4)
   var lines = List.filled(line_size * height, u8(0))
   for row in 0..height {
     for column in 0..width {
-      lines[row * line_size + 1 + column / 4] |= u8(pixel(column, row) << (6 - 2 * (column % 4)))
+      color = color_of(pixels[row * width + column])
+      lines[row * line_size + 1 + column / 4] |= u8(color << (6 - 2 * (column % 4)))
     }
   }
 
@@ -69,6 +80,8 @@ fn zlib_stored(bytes: [u8]) -> List<u8> {
 }
 
 fn put_chunk(edit file: List<u8>, kind: Str, contents: [u8]) {
+  require contents.size < 1 << 31  // PNG allows no more.
+
   file.put_be32(u32(contents.size))
   file.extend(kind)
   file.extend(contents)

@@ -39,7 +39,7 @@ fn chunks_in(file: [u8], kind: Str) -> List<List<u8>> {
 fn expect_round_trip(width: Side, height: Side) -> Size {
   var rng = random.new(1)
   noise = rng.bytes(width * height)
-  file = encode(width, height, [0, 1, 2, 3], (column, row) => Int(noise[row * width + column] & 3))
+  file = encode(width, height, [0, 1, 2, 3], noise, byte => Int(byte & 3))
   expect chunks_in(file, "IHDR")[0][..8] == concat([u32(width).be_bytes(), u32(height).be_bytes()])
 
   pieces = chunks_in(file, "IDAT")

@@ -130,7 +130,7 @@ inline fn Tiles.remove_patch(edit self, patch: Patch) {
   prove @count(:hit, cell_in(patch.tile, first_column(patch.hits), first_row(patch.hits))) > 0
     or @count(:pass, cell_in(patch.tile, first_column(patch.passes), first_row(patch.passes))) > 0
 
-  edit tile = @by_key.get(patch.tile) else panic("a tile is kept while a scan touches it")
+  edit tile = @by_key.get(patch.tile) else never
   prove every column: Offset, row: Offset {
     tile.hits.count(column, row) == (old self).count(:hit, cell_in(patch.tile, column, row))
       and tile.passes.count(column, row)
