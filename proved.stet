@@ -1,0 +1,111 @@
+// Laws about several calls, each as a function that makes them. They're stated in terms of the
+// counts that a user sees, and not of the package's own account of what a scan marks.
+//
+// This file is only here for its proofs, and the package's users can't import it.
+import ./rubblemap { Cell, Fan, FloorMap, Pose, Scan, no_return }
+import ./src/grid { Point }
+import ./src/sensor { end_of, has_return_at, is_drawable }
+
+spec fn have_same_counts(a: FloorMap, b: FloorMap) -> Bool {
+  every cell: Cell { a.evidence(cell) == b.evidence(cell) }
+}
+
+// A scan gives a cell one hit, or one pass, or nothing, and takes nothing away.
+pub fn add_one_scan(edit map: FloorMap, pose: Pose, fan: Fan) {
+  claim every cell: Cell {
+    (before, after) = ((old map).evidence(cell), map.evidence(cell))
+    after.hits >= before.hits
+      and after.passes >= before.passes
+      and after.hits + after.passes <= before.hits + before.passes + 1
+  }
+
+  _ = map.add(pose, fan)
+}
+
+// Beams that never came back change nothing, not even the cell under the robot.
+pub fn add_lost_beams(edit map: FloorMap, pose: Pose, fan: Fan) {
+  proved require every range in fan.ranges {
+    range.is_nan() or range <= 0 or range >= fan.max_range
+  }
+
+  claim have_same_counts(map, old map)
+
+  _ = map.add(pose, fan)
+}
+
+// Nor does one that's beside good beams. The counts are the same whatever reading stands for it.
+pub fn add_with_one_lost_beam(
+  edit a: FloorMap,
+  edit b: FloorMap,
+  pose: Pose,
+  fan: Fan,
+  beam: Size,
+) {
+  proved require identical(a, b) and beam < fan.ranges.size
+  proved require fan.ranges[beam].is_nan()
+    or fan.ranges[beam] <= 0
+    or fan.ranges[beam] >= fan.max_range
+  claim have_same_counts(a, b)
+
+  var other = copy fan
+  other.ranges[beam] = no_return
+  spec size = a.cell_size
+  prove every i in 0..fan.ranges.size {
+    fan.is_return(fan.ranges[i]) == other.is_return(other.ranges[i])
+      and (i == beam or end_of(pose, fan, size, i) == end_of(pose, other, size, i))
+  }
+
+  prove is_drawable(pose, fan, size) == is_drawable(pose, other, size)
+  prove every end: Point {
+    has_return_at(pose, fan, size, end) == has_return_at(pose, other, size, end)
+  }
+
+  _ = a.add(pose, fan)
+  _ = b.add(pose, other)
+}
+
+// One map gets a misplaced scan, and then both get more. Once it's withdrawn, they agree again.
+pub fn withdraw_after_more_scans(
+  edit with_it: FloorMap,
+  edit without_it: FloorMap,
+  misplaced: Scan,
+  later: [Scan],
+) {
+  proved require identical(with_it, without_it)
+  claim have_same_counts(with_it, without_it)
+
+  id = with_it.add(misplaced.pose, misplaced.fan)
+  spec (first_with, first_without) = (with_it, without_it)
+  for scan in later {
+    invariant identical(with_it.cell_size, first_without.cell_size)
+      and identical(without_it.cell_size, first_without.cell_size)
+    invariant identical(with_it.scan(id), some(misplaced))
+    invariant every cell: Cell {
+      with_it.evidence(cell).hits - without_it.evidence(cell).hits
+          == first_with.evidence(cell).hits - first_without.evidence(cell).hits
+        and with_it.evidence(cell).passes - without_it.evidence(cell).passes
+          == first_with.evidence(cell).passes - first_without.evidence(cell).passes
+    }
+
+    _ = with_it.add(scan.pose, scan.fan) catch _ { continue }
+    _ = without_it.add(scan.pose, scan.fan) catch _ { never }
+  }
+
+  _ = with_it.withdraw(id) catch _ { never }
+}
+
+// Correcting a pose gives the counts that the right pose would have given.
+pub fn correct_a_pose(
+  edit corrected: FloorMap,
+  edit never_wrong: FloorMap,
+  wrong: Pose,
+  right: Pose,
+  fan: Fan,
+) {
+  proved require identical(corrected, never_wrong)
+  claim if succeeds { have_same_counts(corrected, never_wrong) }
+
+  id = corrected.add(wrong, fan)
+  corrected.correct(id, right)
+  _ = never_wrong.add(right, fan) catch _ { never }
+}
