@@ -4,7 +4,7 @@
 // This file is only here for its proofs, and the package's users can't import it.
 import ./rubblemap { Cell, Fan, FloorMap, Pose, Scan, no_return }
 import ./src/grid { Point }
-import ./src/sensor { end_of, has_return_at, is_drawable }
+import ./src/sensor { has_return_at }
 
 spec fn have_same_counts(a: FloorMap, b: FloorMap) -> Bool {
   every cell: Cell { a.evidence(cell) == b.evidence(cell) }
@@ -50,12 +50,7 @@ pub fn add_with_one_lost_beam(
   var other = copy fan
   other.ranges[beam] = no_return
   spec size = a.cell_size
-  prove every i in 0..fan.ranges.size {
-    fan.is_return(fan.ranges[i]) == other.is_return(other.ranges[i])
-      and (i == beam or end_of(pose, fan, size, i) == end_of(pose, other, size, i))
-  }
 
-  prove is_drawable(pose, fan, size) == is_drawable(pose, other, size)
   prove every end: Point {
     has_return_at(pose, fan, size, end) == has_return_at(pose, other, size, end)
   }
@@ -77,8 +72,6 @@ pub fn withdraw_after_more_scans(
   id = with_it.add(misplaced.pose, misplaced.fan)
   spec (first_with, first_without) = (with_it, without_it)
   for scan in later {
-    invariant identical(with_it.cell_size, first_without.cell_size)
-      and identical(without_it.cell_size, first_without.cell_size)
     invariant identical(with_it.scan(id), some(misplaced))
     invariant every cell: Cell {
       with_it.evidence(cell).hits - without_it.evidence(cell).hits

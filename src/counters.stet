@@ -131,9 +131,6 @@ inline fn add_marks(edit planes: List<Bitmap>, marked: Bitmap) {
 
   var carries = marked
   for level in 0..planes.size {
-    invariant planes.size == old planes.size
-    invariant if level < planes.size { planes[planes.size - 1] == (old planes)[planes.size - 1] }
-    invariant level == 0 or not is_blank(carries)
     invariant every column: Offset, row: Offset {
       count_in(planes, column, row) + worth(carries, level, column, row)
         == count_in(old planes, column, row) + Int(has_bit(marked[row], column))
@@ -163,7 +160,6 @@ inline fn subtract_marks(edit planes: List<Bitmap>, marked: Bitmap) {
 
   var borrows = marked
   for level in 0..planes.size {
-    invariant planes.size == old planes.size
     invariant every column: Offset, row: Offset {
       count_in(planes, column, row) - worth(borrows, level, column, row)
         == count_in(old planes, column, row) - Int(has_bit(marked[row], column))
@@ -197,10 +193,6 @@ inline fn add_plane(edit plane: Bitmap, edit carries: Bitmap) -> Bool {
 
   var any_carry: u64 = 0
   for row in 0..tile_side {
-    invariant every done in 0..row {
-      (plane[done], carries[done]) == add_digits((old plane)[done], (old carries)[done])
-    }
-
     invariant every left in row..tile_side {
       plane[left] == (old plane)[left] and carries[left] == (old carries)[left]
     }
@@ -227,14 +219,6 @@ inline fn subtract_plane(edit plane: Bitmap, edit borrows: Bitmap) -> Bool {
 
   var any_borrow: u64 = 0
   for row in 0..tile_side {
-    invariant every done in 0..row {
-      (plane[done], borrows[done]) == subtract_digits((old plane)[done], (old borrows)[done])
-    }
-
-    invariant every left in row..tile_side {
-      plane[left] == (old plane)[left] and borrows[left] == (old borrows)[left]
-    }
-
     invariant (any_borrow == 0) == every done in 0..row { borrows[done] == 0 }
 
     (digits, borrow) = subtract_digits(plane[row], borrows[row])

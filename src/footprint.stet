@@ -87,6 +87,7 @@ inline fn Sketch.mark_beam(edit self, origin: Point, end: Point) {
 
   @mark_hit(hit_cell(origin, end))
   if (end.y - origin.y).abs() > (end.x - origin.x).abs() {
+    // Swapping x and y in both a beam and a cell doesn't change whether they meet.
     prove every cell: Cell {
       runs_through(swapped(origin), swapped(end), cell.y, cell.x)
         == runs_through(origin, end, cell.x, cell.y)
@@ -147,14 +148,7 @@ simd fn passes_without_hits(marks: Marks) -> Bitmap {
 
   var passes = marks.steep_passes
   grid.transpose(edit passes)
-  spec steep = passes
   for row in 0..tile_side {
-    invariant every done in 0..row {
-      passes[done] == unless_hit(steep[done] | marks.flat_passes[done], marks.hits[done])
-    }
-
-    invariant every left in row..tile_side { passes[left] == steep[left] }
-
     passes[row] = unless_hit(passes[row] | marks.flat_passes[row], marks.hits[row])
   }
 
@@ -209,9 +203,6 @@ inline fn Sketch.mark_passes(edit self, a: Point, b: Point, is_steep: Bool) {
   var pen = Pen(a, b)
   loop {
     decreases (grid.max_units - pen.row, grid.max_units - pen.column)
-    invariant every entry in @recent {
-      entry.tile == nowhere or @tiles.position(entry.tile) == entry.position
-    }
 
     invariant every layer: Layer, cell: Cell {
       drawn = as_drawn(cell, is_steep)

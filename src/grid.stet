@@ -65,11 +65,7 @@ pub simd fn is_blank(bitmap: Bitmap) -> Bool {
   claim result == every row in 0..tile_side { bitmap[row] == 0 }
 
   var bits: u64 = 0
-  for row in 0..tile_side {
-    invariant (bits == 0) == every done in 0..row { bitmap[done] == 0 }
-
-    bits |= bitmap[row]
-  }
+  for row in 0..tile_side { bits |= bitmap[row] }
 
   bits == 0
 }
@@ -98,17 +94,11 @@ pub simd fn transpose(edit bitmap: Bitmap) {
   }
 
   swap_blocks(edit bitmap, 32, 0x0000_0000_ffff_ffff)
-  prove is_traded(old bitmap, bitmap, 32)
   swap_blocks(edit bitmap, 16, 0x0000_ffff_0000_ffff)
-  prove is_traded(old bitmap, bitmap, 48)
   swap_blocks(edit bitmap, 8, 0x00ff_00ff_00ff_00ff)
-  prove is_traded(old bitmap, bitmap, 56)
   swap_blocks(edit bitmap, 4, 0x0f0f_0f0f_0f0f_0f0f)
-  prove is_traded(old bitmap, bitmap, 60)
   swap_blocks(edit bitmap, 2, 0x3333_3333_3333_3333)
-  prove is_traded(old bitmap, bitmap, 62)
   swap_blocks(edit bitmap, 1, 0x5555_5555_5555_5555)
-  prove is_traded(old bitmap, bitmap, 63)
   proof trading_all_transposes(old bitmap, bitmap)
 }
 
@@ -121,10 +111,8 @@ inline fn swap_blocks(edit bitmap: Bitmap, side: Int, left_halves: u64) {
     invariant is_swapped_below(old bitmap, bitmap, side, left_halves, block * 2 * side)
 
     for step in 0..side {
-      invariant is_swapped_below(old bitmap, bitmap, side, left_halves, block * 2 * side + step)
-
       row = block * 2 * side + step
-      prove row + side < tile_side and (row & side) == 0 by { cases side }
+      prove row + side < tile_side and (row & side) == 0
       spec before = bitmap
       changes = ((bitmap[row] >> side) ^ bitmap[row + side]) & left_halves
       bitmap[row] ^= changes <<% side
@@ -135,6 +123,5 @@ inline fn swap_blocks(edit bitmap: Bitmap, side: Int, left_halves: u64) {
     proof upper_half_is_done(old bitmap, bitmap, side, left_halves, block)
   }
 
-  prove tile_side / (2 * side) * 2 * side == tile_side by { cases side }
   proof swapping_all_trades(old bitmap, bitmap, side, left_halves)
 }

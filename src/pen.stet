@@ -41,14 +41,12 @@ pub inline fn Pen.new(a: Point, b: Point) -> Pen {
     line.has(column, mirrored(row, mirror)) == runs_through(a, b, column, row)
   } by {
     geometry.is_symmetric(a, b, column, row)
-    geometry.is_symmetric(b, a, column, row)
     line_has_its_cells(line, column, mirrored(row, mirror))
   }
 
   row = bottom >> unit_bits
   exit = first_exit(left.x, bottom, right.x - left.x, max(top - bottom, 1))
   proof exit_is_unique(line, row, exit.column, exit.remainder)
-  prove exit.is_for(line, row)
   proof if row < line.last_row() { exits_are_in_order(line, row) }
   Pen {
     column: left.x >> unit_bits,
@@ -93,8 +91,6 @@ pub inline fn Pen.draw_tile(edit self, edit bitmap: Bitmap) -> Bool {
   next_tile_row = ((@row >> tile_bits) + 1) << tile_bits
   stop_row = min(next_tile_row, @last_row)
   while @row < stop_row and @exit.column < next_tile_column {
-    invariant @line == line and @mirror == old @mirror
-    invariant @last_column == old @last_column and @last_row == old @last_row
     invariant line.has_place(@column, @row) and @exit.is_for(line, @row)
     invariant start.0 <= @column < next_tile_column and start.1 <= @row <= stop_row
     invariant is_drawn(old bitmap, bitmap, line, @mirror, start, (@column, @row))

@@ -83,8 +83,6 @@ pub fn bounds(tiles: Tiles) -> Area? {
       }
     }
 
-    invariant if whole is some(area) { is_tight(area, tiles) }
-
     part = bounds_of_tile(key, tile)
     proof tight_tile_is_tight(part, tiles, key)
     whole = if whole is some(so_far) { around(so_far, part) } else { part }
@@ -141,7 +139,6 @@ inline fn seen_columns_and_rows(tile: Tile) -> (u64, u64) {
 
     seen = hit[row] | passed[row]
     prove every column: Offset { has_bit(seen, column) == has_evidence(tile, column, row) }
-    proof lowest_and_highest_bits(seen)
     prove (seen != 0) == row_has_evidence(tile, row)
     columns |= seen
     rows |= u64(Int(seen != 0)) << row
@@ -171,7 +168,6 @@ pub fn paint(tiles: Tiles, area: Area, thresholds: Thresholds, max_cells: Size) 
 
   var cells = List.filled(area.width() * area.height(), State.unseen)
   for key, tile in tiles.by_key {
-    invariant cells.size == area.width() * area.height()
     invariant every cell: Cell {
       is_done = tiles.by_key.has(grid.tile_of(cell)) and not _rest.has(grid.tile_of(cell))
       if area.has(cell) {
@@ -251,7 +247,6 @@ inline fn put_run(edit cells: [State], area: Area, first: Cell, run: [State]) {
     }
   }
 
-  proof run_is_in_one_row(area, first, run.size)
   start = position(area, first)
   cells[start..start + run.size].copy_from(run)
 }
@@ -273,10 +268,6 @@ inline fn paint_row(
 
   var line = [State.unseen; tile_side]
   for column in 0..tile_side {
-    invariant every done in 0..column {
-      line[done] == if has_bit(passed, done) { :open } else { :unseen }
-    }
-
     line[column] = if ((passed >> column) & 1) == 1 { :open } else { :unseen }
   }
 
@@ -293,9 +284,6 @@ inline fn paint_row(
 
     column = remaining.trailing_zeros()
     prove has_bit(remaining, column)
-    prove every other: Offset {
-      has_bit(remaining & (remaining - 1), other) == (has_bit(remaining, other) and other != column)
-    }
 
     remaining &= remaining - 1
     line[column] = if line[column] is :open {

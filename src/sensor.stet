@@ -106,12 +106,6 @@ pub fn aim(pose: Pose, fan: Fan, cell_size: F64) -> Beams fails BadScan {
   var ends = List<Point>()
   ends.reserve(fan.ranges.size)
   for beam, range in fan.ranges {
-    invariant every end: Point {
-      ends.has(end) == any done in 0..beam {
-        fan.is_return(fan.ranges[done]) and end_of(pose, fan, cell_size, done) == end
-      }
-    }
-
     invariant every done in 0..beam {
       if fan.is_return(fan.ranges[done]) { end_of(pose, fan, cell_size, done) is not none }
     }
@@ -135,7 +129,6 @@ simd fn project(pose: Pose, fan: Fan, first_angle: F64, cell_size: F64) -> (List
 
   var xs = List.filled(fan.ranges.size, 0.0), ys = List.filled(fan.ranges.size, 0.0)
   for beam, range in fan.ranges {
-    invariant xs.size == fan.ranges.size and ys.size == fan.ranges.size
     invariant every done in 0..beam {
       on_grid(xs[done], ys[done]) == end_of(pose, fan, cell_size, done)
     }

@@ -54,7 +54,6 @@ pub fn Tiles.add(edit self, patches: [Patch]) {
   }
 
   for done, patch in patches {
-    invariant every _, tile in @by_key { not tile.is_empty() }
     invariant every mark: Mark, cell: Cell {
       count_in(@by_key, mark, cell)
         == (old self).count(mark, cell) + times_put(patches[..done], mark, cell)
@@ -82,12 +81,6 @@ inline fn Tiles.add_patch(edit self, patch: Patch) {
   }
 
   edit tile = @by_key.get_or_insert(patch.tile, Tile { hits: Counters(), passes: Counters() })
-  prove every column: Offset, row: Offset {
-    tile.hits.count(column, row) == (old self).count(:hit, cell_in(patch.tile, column, row))
-      and tile.passes.count(column, row)
-        == (old self).count(:pass, cell_in(patch.tile, column, row))
-  }
-
   tile.hits.increment(patch.hits)
   tile.passes.increment(patch.passes)
   prove tile.hits.count(first_column(patch.hits), first_row(patch.hits)) > 0
@@ -105,7 +98,6 @@ pub fn Tiles.remove(edit self, patches: [Patch]) {
   }
 
   for done, patch in patches {
-    invariant every _, tile in @by_key { not tile.is_empty() }
     invariant every mark: Mark, cell: Cell {
       count_in(@by_key, mark, cell)
         == (old self).count(mark, cell) - times_put(patches[..done], mark, cell)
@@ -131,12 +123,6 @@ inline fn Tiles.remove_patch(edit self, patch: Patch) {
     or @count(:pass, cell_in(patch.tile, first_column(patch.passes), first_row(patch.passes))) > 0
 
   edit tile = @by_key.get(patch.tile) else never
-  prove every column: Offset, row: Offset {
-    tile.hits.count(column, row) == (old self).count(:hit, cell_in(patch.tile, column, row))
-      and tile.passes.count(column, row)
-        == (old self).count(:pass, cell_in(patch.tile, column, row))
-  }
-
   tile.hits.decrement(patch.hits)
   tile.passes.decrement(patch.passes)
   if tile.is_empty() { @by_key.swap_remove(patch.tile) }

@@ -57,8 +57,6 @@ proof fn pushing_adds_worth(planes: [Bitmap], top: Bitmap) {
   claim every column: Offset, row: Offset {
     count_in(planes + [top], column, row)
       == count_in(planes, column, row) + worth(top, planes.size, column, row)
-  } by {
-    top_plane_counts(planes + [top], column, row)
   }
 }
 
@@ -124,8 +122,6 @@ proof fn one_pop_trims(before: [Bitmap], after: [Bitmap]) {
   if not is_trimmed(after) {
     prove every column: Offset, row: Offset {
       count_in(rest, column, row) == count_in(after, column, row)
-    } by {
-      top_plane_counts(after, column, row)
     }
 
     if after.size > 1 {
@@ -134,7 +130,6 @@ proof fn one_pop_trims(before: [Bitmap], after: [Bitmap]) {
       top_plane_counts(before, column, row)
       top_plane_counts(rest, column, row)
       count_fits(rest[..rest.size - 1], column, row)
-      prove has_bit(rest[rest.size - 1][row], column)
     }
   }
 }

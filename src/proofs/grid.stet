@@ -39,7 +39,6 @@ proof fn trades_add_up(first: Bitmap, second: Bitmap, third: Bitmap, early: Offs
         == has_bit(first[mixed(row, column, early | late)], mixed(column, row, early | late))
     } by {
       mixes_add_up(row, column, early, late)
-      mixes_add_up(column, row, early, late)
     }
   }
 }
@@ -54,8 +53,6 @@ proof fn trading_all_transposes(before: Bitmap, after: Bitmap) {
   claim every column: Offset, row: Offset {
     has_bit(after[row], column) == has_bit(before[column], row)
   }
-
-  prove every a: Offset, b: Offset { mixed(a, b, 63) == b }
 }
 
 // What a stage makes of a row, and of its partner, which is `side` rows above or below it.
@@ -122,12 +119,6 @@ proof fn upper_half_is_done(
   require is_stage(side, left_halves)
   require is_swapped_below(before, now, side, left_halves, block * 2 * side + side)
   claim is_swapped_below(before, now, side, left_halves, (block + 1) * 2 * side)
-
-  prove every row: Offset {
-    (row - (row & side) < block * 2 * side + side) == (row - (row & side) < (block + 1) * 2 * side)
-  } by {
-    cases side
-  }
 }
 
 proof fn swapping_all_trades(before: Bitmap, after: Bitmap, side: Offset, left_halves: u64) {

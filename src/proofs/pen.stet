@@ -78,19 +78,11 @@ spec fn Exit.has_steps_of(self, line: Line) -> Bool {
     and @remainder_step == (line.width() % line.height()) * units_per_cell
 }
 
-proof fn exit_is_exact(line: Line, row: Int) {
-  claim line.exit_column(row) * line.scale() + line.exit_remainder(row) == line.scaled_exit(row)
-  claim 0 <= line.exit_remainder(row) < line.scale()
-}
-
 // Compares the exit from a row with the left edge of a column.
 proof fn exit_against(line: Line, column: Int, row: Int) {
   claim (column * line.scale() < line.scaled_exit(row))
     == (column < line.exit_column(row) + Int(line.exit_remainder(row) > 0))
   claim (column * line.scale() > line.scaled_exit(row)) == (column > line.exit_column(row))
-
-  exit_is_exact(line, row)
-  scaling_keeps_order(column, line.exit_column(row), line.scale())
 }
 
 // Compares the exit from a row with the ends of the line.
@@ -100,26 +92,28 @@ proof fn exit_against_ends(line: Line, row: Int) {
   spec top = (row + 1) * units_per_cell
   claim (line.scaled_exit(row) > line.from.x * line.height()) == (top > line.from.y)
   claim (line.scaled_exit(row) < line.to.x * line.height()) == (top < line.to.y)
-
-  scaling_keeps_order(top - line.from.y, 0, line.width())
-  scaling_keeps_order(top - line.from.y, line.height(), line.width())
 }
 
 proof fn line_has_its_cells(line: Line, column: Int, row: Int) {
   claim line.has(column, row) == runs_through(line.from, line.to, column, row)
 
   if line.from.y < line.to.y {
+    // Only two of a cell's corners matter.
     geometry.rising(line.from, line.to, column, row)
+
+    // The upper left one is above the line if it's left of the exit from this row.
     prove (geometry.side(line.from, line.to, column, row + 1) > 0)
       == (column * line.scale() < line.scaled_exit(row))
+
+    // The lower right one is below the line if it's right of the exit from the row before.
     prove (geometry.side(line.from, line.to, column + 1, row) < 0)
       == ((column + 1) * line.scale() > line.scaled_exit(row - 1))
+
     exit_against(line, column, row)
     exit_against(line, column + 1, row - 1)
     exit_against_ends(line, row)
     exit_against_ends(line, row - 1)
     scaling_keeps_order(column * units_per_cell, line.to.x, line.height())
-    scaling_keeps_order((column + 1) * units_per_cell, line.from.x, line.height())
   }
 }
 
@@ -132,19 +126,12 @@ proof fn exits_are_in_order(line: Line, row: Int) {
   exit_against_ends(line, row)
   exit_against(line, line.first_column(), row)
   exit_against(line, line.last_column() + 1, row)
-  scaling_keeps_order(line.first_column() * units_per_cell, line.from.x, line.height())
-  scaling_keeps_order((line.last_column() + 1) * units_per_cell, line.to.x, line.height())
-  prove line.scaled_exit(row + 1) > line.scaled_exit(row)
-  exit_is_exact(line, row)
   exit_against(line, line.exit_column(row), row + 1)
 }
 
 proof fn exit_is_unique(line: Line, row: Int, column: Int, remainder: Int) {
   require column * line.scale() + remainder == line.scaled_exit(row), 0 <= remainder < line.scale()
   claim column == line.exit_column(row) and remainder == line.exit_remainder(row)
-
-  exit_is_exact(line, row)
-  scaling_keeps_order(column, line.exit_column(row), line.scale())
 }
 
 proof fn exit_moves_by_steps(line: Line, exit: Exit, row: Int) {
@@ -159,14 +146,11 @@ proof fn exit_moves_by_steps(line: Line, exit: Exit, row: Int) {
     and 0 <= exit.remainder_step < exit.denominator
   claim 0 <= exit.column_step <= 1 << 40
 
-  exit_is_exact(line, row)
   prove line.scaled_exit(row + 1) == line.scaled_exit(row) + units_per_cell * line.width()
   prove exit.column_step * line.scale() + exit.remainder_step == units_per_cell * line.width()
   prove 0 <= exit.remainder_step < exit.denominator
   if sum >= exit.denominator {
     exit_is_unique(line, row + 1, exit.column + exit.column_step + 1, sum - exit.denominator)
-  } else {
-    exit_is_unique(line, row + 1, exit.column + exit.column_step, sum)
   }
 }
 

@@ -22,25 +22,6 @@ spec fn state_in(tile: Tile, cell: Cell, thresholds: Thresholds) -> State {
   state_at(tile, offset_in_tile(cell.x), offset_in_tile(cell.y), thresholds)
 }
 
-proof fn run_is_in_one_row(area: Area, first: Cell, size: Int) {
-  require area.has(first), 0 < size <= area.high.x - first.x + 1
-  claim index_of(area, first) + size <= area.width() * area.height()
-  claim every cell: Cell {
-    distance = index_of(area, cell) - index_of(area, first)
-    if area.has(cell) {
-      if cell.y == first.y {
-        distance == cell.x - first.x
-      } else {
-        distance < 0 or distance >= size
-      }
-    }
-  } by {
-    scaling_keeps_order(area.high.y - cell.y, area.high.y - first.y, area.width())
-  }
-
-  scaling_keeps_order(area.high.y - first.y, area.height(), area.width())
-}
-
 spec fn has_evidence(tile: Tile, column: Offset, row: Offset) -> Bool {
   tile.hits.count(column, row) > 0 or tile.passes.count(column, row) > 0
 }
