@@ -5,6 +5,7 @@ test by_default {
   0, 1             => :open
   1, 0             => :blocked
   1, 1             => :blocked
+  49, 51           => :disputed
   1, 2             => :disputed
   1, 1_000_000     => :disputed
   1 << 56, 1 << 56 => :blocked

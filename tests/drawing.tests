@@ -81,3 +81,9 @@ test "a heading that has counted up many turns draws the same wall" {
   map.correct(id, Pose { ..in_cell(3, 0), heading: (turns + 0.5) * tau })
   expect first_cells(map, 4) == [(0, 0), (1, 0), (0, 1), (0, 1)]
 }
+
+test "a long beam takes just the tiles that it crosses" {
+  var map = FloorMap.new(0.125)
+  _ = map.add(Pose { x: 0.01, y: 0.01, heading: 0.0 }, ahead([100.0]))
+  expect map.tile_count() == 13
+}

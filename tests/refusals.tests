@@ -1,0 +1,41 @@
+// What a caller is told when a call is refused.
+import rubblemap { Area, Cell, Fan, FloorMap, Pose, no_return }
+import ./helpers { ahead, in_cell }
+
+fn refusal_of(pose: Pose, fan: Fan) -> Text {
+  var map = FloorMap.new(1.0) catch e { return "{e}" }
+  _ = map.add(pose, fan) catch e { return "{e}" }
+  "accepted"
+}
+
+test "a refused scan says what's wrong with it" {
+  (pose, fan) = (in_cell(0, 0), ahead([1.0]))
+  expect refusal_of(Pose { ..pose, y: 2e9 }, fan)
+    == "the pose isn't within 2^30 cells of the origin"
+  expect refusal_of(Pose { ..pose, heading: F64.nan() }, fan)
+    == "the heading or an angle of the fan isn't a usable number of radians"
+  expect refusal_of(pose, Fan { ..fan, max_range: 0.0 }) == "the fan's max_range isn't more than 0"
+}
+
+test "a beam is named by its place in the fan, counting those with no return" {
+  expect refusal_of(in_cell((1 << 30) - 10, 0), ahead([no_return, 2.0, 0.0, 50.0, 60.0]))
+    == "beam 3 doesn't end within 2^30 cells of the origin"
+}
+
+test "a scan that isn't in the map is named" {
+  var map = FloorMap.new(1.0)
+  _ = map.add(in_cell(0, 0), ahead([1.0]))
+  gone = map.add(in_cell(0, 0), ahead([1.0]))
+  _ = map.withdraw(gone)
+  var told = List<Text>()
+  _ = map.withdraw(gone) catch e { told.push("{e}") }
+  map.correct(gone, in_cell(1, 1)) catch e { told.push("{e}") }
+  expect told == ["scan 1 isn't in the map", "scan 1 isn't in the map"]
+}
+
+test "by default, a picture of one cell more than 2^30 is refused" {
+  area = Area { low: Cell { x: 0, y: 0 }, high: Cell { x: 1 << 30, y: 0 } }
+  var told = ""
+  _ = FloorMap.new(1.0).picture(area) catch e { told = "{e}" }
+  expect told == "a picture of 1073741825 by 1 cells is over max_cells, which is 1073741824"
+}
