@@ -17,7 +17,7 @@
 - Poses and the ends of beams are rounded to the nearest 256th of a cell, and so is a position given to `cell_at`.
 - A beam clears every cell that some length of it lies in, including the robot's own. Touching a cell's corner doesn't count. A beam that runs exactly along a grid line counts for the cells above it or to its right.
 - A beam that ends exactly on a cell's edge hits the cell beyond that edge.
-- The grid reaches 2^30 cells each way from the origin, which is 53,000 km with cells of 5 cm. A scan is refused whole if its pose or any return is beyond that, if an angle is NaN or beyond 1e15, or if its `max_range` isn't more than 0.
+- The grid reaches 2^30 cells each way from the origin, which is 53,000 km with cells of 5 cm. A scan is refused whole if its pose or any return is beyond that, if `heading + first_angle` or the whole sweep (`angle_step` times the number of beams) is NaN or beyond 1e15 either way, or if its `max_range` isn't more than 0.
 - Only `max_range` limits a beam's length, and a scan's time and memory grow with the lengths of its beams. So give the sensor's real range.
 - A scan with no returns still gets an id, and a corrected scan keeps its id.
 - Withdrawing or correcting a scan that isn't in the map fails with `UnknownScan`. An id is only meant for the map that gave it out, or a later copy of it. In another map it may name a different scan.

@@ -69,17 +69,42 @@ A simulated robot crawls through a damaged building, and for a while has the wro
 
 This draws an hour's search: 144,000 scans of 1,081 beams, in cells of 5 cm. On one core of a recent x86-64 server, adding or withdrawing a scan takes about 70 µs, correcting one 130 µs, and a picture of the 16 by 10 meter building 90 µs. It peaks at 650 MB, nearly all of it the readings that are kept so that scans can be withdrawn, at 4 bytes a beam.
 
-A beam is drawn as runs of bits, a row at a time (src/footprint.stet). Each tile of 64 by 64 cells stores its counters as bit planes, so a scan updates whole rows at once, and a count never overflows (src/counters.stet).
+A beam is drawn as runs of bits, a row at a time (src/pen.stet). Each tile of 64 by 64 cells stores its counters as bit planes, so a scan updates whole rows at once, and a count never overflows (src/counters.stet).
 
 ## What's proved
 
-- An `add`, `correct` or `withdraw` that's refused leaves the map exactly as it was. `withdraw` is refused only if the scan isn't in the map.
-- Each of those changes the stored pose and readings of its own scan and no other, and a map never gives out an id twice.
-- A reading is a return exactly when it's between 0 and `max_range`, and a scan is drawn with as many beams as it has returns.
-- The rule that turns counts into a state follows its thresholds. It never calls a cell open without a pass, or blocked without a hit, and by default it never calls one open that has a hit.
+For every map, after any series of calls:
+
+- **The counts.** A cell's hits are the number of scans now in the map that have a beam ending in it. Its passes are the number of the others that have a beam running through it. So one scan changes a cell at most once, and a hit wins.
+- **Lost beams.** A reading is a return exactly when it's more than 0 and less than `max_range`. Any other draws no wall and clears no space.
+- **Withdrawing** a scan leaves exactly the counts that would exist without it, and **correcting** one gives the counts that the right pose would have given.
+- **Which cells a beam marks.** It hits the cell that it ends in, and clears just those that some length of it lies in, so none beyond its wall. src/geometry.stet says what that means at edges and corners.
+- **Refusals.** `add` and `correct` accept every scan whose pose and returns are on the grid, and whose angles and `max_range` are within the limits in NOTES.md. They refuse all others. `correct` and `withdraw` also refuse an id that isn't in the map, and `withdraw` refuses nothing else. A refused call leaves the map exactly as it was.
+- **Stored scans.** Each of those calls changes the stored pose and readings of its own scan and no other, and a map never gives out an id twice.
+- **States.** A cell's state follows from its counts and the thresholds. It's never open unless a scan in the map saw through it, and by default never if one hit it. It's never blocked or disputed unless one hit it, and it's unseen exactly when none did either.
+- **Pictures.** A picture's `at` and `states` have the state of each cell of its area in the right place, and `at` has nothing outside it. `picture` fails only if the area is over `max_cells`. `bounds` is the smallest area that holds every seen cell.
+- **Positions.** `cell_at` returns the cell that holds a position, once that's rounded to a 256th of a cell, on every side of the origin.
+- **No crashes.** Every loop ends, and no index, sum or conversion can fail, apart from the checks that are listed last on this page.
+
+The claims are in rubblemap.stet, and proved.stet states SPEC.md's three rules again as laws about several calls. `stet prove --list-claims` lists them all.
+
+### Where the proofs stop
+
+- A beam runs between two points that are worked out in floats, with a sine and a cosine, and rounded to a 256th of a cell. The claims use the same formula as the code, so they don't show that it's the right one, or how far it may be from the exact point.
+- They end at a picture's `states`, and say nothing about what `to_text` and `to_png` write.
+- They say nothing about time or memory. A very long beam, or a very large `max_cells`, can use up either.
 
 ## What's only tested
 
-- Which cells a beam marks, that a scan counts once with hits winning, that a beam with no return leaves no mark, and that withdrawing or correcting gives exactly the right counts. These are compared with a slow model that counts the remaining scans from scratch.
-- That good scans are accepted, that a picture shows each cell's state in the right place, and that its PNG file is valid.
-- That drawing always finishes and never panics. Indexes and sums that aren't proved safe are checked at run time, as is that no count goes below zero.
+- That beams point the right way and reach as far as they should, so that an ordinary scan is on the grid. A slow model, which works out a beam's cells in another way and counts the remaining scans from scratch, checks this and the geometry that the claims use.
+- That `to_text` and `to_png` show a picture's states, and that the PNG file is valid, even one of over 1 MiB.
+- Which failure a refused call gives, and its message.
+- The default thresholds and `max_cells`, and what `scan_count` and `tile_count` return.
+
+## What's checked at run time
+
+Each of these panics.
+
+- `add` would overflow its count of ids after 2^63 scans. That's the one unproved guard that `stet add` reports.
+- `to_png` needs a picture with fewer than 2^31 cells on each side, as PNG does. Only a raised `max_cells` allows a larger one.
+- An `Area` can't have `low` beyond `high`, and `Thresholds` need percentages with `open_up_to` below `blocked_from`.
