@@ -293,6 +293,12 @@ pub fn FloorMap.picture(
     }
   }
 
+  claim if succeeds {
+    every cell: Cell {
+      if whole.has(cell) { result.at(cell) == states.judge(@evidence(cell), thresholds) }
+    }
+  }
+
   origin = Cell { x: 0, y: 0 }
   shown = area else @bounds() else Area { low: origin, high: origin }
   picture.paint(@tiles, shown, thresholds, max_cells)
