@@ -87,3 +87,14 @@ test "a long beam takes just the tiles that it crosses" {
   _ = map.add(Pose { x: 0.01, y: 0.01, heading: 0.0 }, ahead([100.0]))
   expect map.tile_count() == 13
 }
+
+fn cells_drawn(heading: F64) -> Text {
+  var map = FloorMap.new(1.0)
+  _ = map.add(Pose { ..in_cell(0, 0), heading }, all_around(List.filled(360, F32(20.2))))
+  map.picture().to_text()
+}
+
+// Worked out with 60 digits of pi, 9e14 radians is a whole number of turns and this much more.
+test "a heading of 9e14 draws the same fan as the small angle that it comes to" {
+  expect cells_drawn(9e14) == cells_drawn(5.040320958952894)
+}
