@@ -1,4 +1,5 @@
 import math { pi }
+import random
 
 const at_origin = Pose { x: 0.0, y: 0.0, heading: 0.0 }
 
@@ -55,4 +56,55 @@ test "the first angle and the sweep may each be as large as 1e15, and no larger"
   expect aim(pose, fan, 1.0).ends.size == 2
   expect aim(pose, Fan { ..fan, first_angle: sign }, 1.0) fails :bad_angle
   expect aim(pose, Fan { ..fan, angle_step: fan.angle_step + sign }, 1.0) fails :bad_angle
+}
+
+// Turns a direction by an angle. No angles are added, so a large one can't swallow a small one.
+fn turned(direction: (F64, F64), angle: F64) -> (F64, F64) {
+  (x, y) = direction
+  (cos, sin) = (angle.cos_full_range(), angle.sin_full_range())
+  (x * cos - y * sin, x * sin + y * cos)
+}
+
+// Returns a number of either sign, which is as likely to have few digits as many.
+fn up_to_digits(digits: F64, edit rng: random.Rng) -> F64 {
+  size = F64(10.0).pow(digits - rng.float() * (digits + 3.0))
+  if rng.chance(0.5) { size } else { -size }
+}
+
+// Only rounding to a unit may move a beam's end. The 0.01 is for the floats' own errors.
+fn expect_true_ends(pose: Pose, fan: Fan, cell_size: F64) {
+  ends = aim(pose, fan, cell_size).ends
+  expect ends.size == fan.ranges.size
+  var direction = turned(turned((1.0, 0.0), pose.heading), fan.first_angle)
+  for beam, range in fan.ranges {
+    (x, y) = (pose.x + F64(range) * direction.0, pose.y + F64(range) * direction.1)
+    expect (F64(ends[beam].x) - 256.0 * x / cell_size).abs() <= 0.51
+    expect (F64(ends[beam].y) - 256.0 * y / cell_size).abs() <= 0.51
+    direction = turned(direction, fan.angle_step)
+  }
+}
+
+test "a beam ends where it pointed, for angles, positions and cells of every size" (seed: u32) {
+  var rng = random.new(seed)
+  cell_size = up_to_digits(3.0, edit rng).abs()
+  pose = Pose {
+    x: cell_size * up_to_digits(8.5, edit rng),
+    y: cell_size * up_to_digits(8.5, edit rng),
+    heading: up_to_digits(14.6, edit rng),
+  }
+
+  fan = Fan {
+    first_angle: up_to_digits(14.6, edit rng),
+    angle_step: up_to_digits(13.0, edit rng),
+    max_range: F32.infinity(),
+    ranges: List.filled_by(rng.below(100), _ => F32(cell_size * up_to_digits(8.5, edit rng).abs())),
+  }
+
+  expect_true_ends(pose, fan, cell_size)
+}
+
+test "a heading and a first angle may be of any size if they cancel out" {
+  heading = each(1e16, -1e300, F64.max_value())
+  fan = Fan { ..quarter_turns([1.0, 2.0]), first_angle: -heading }
+  expect_true_ends(Pose { ..at_origin, heading }, fan, 0.05)
 }
