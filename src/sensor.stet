@@ -1,4 +1,5 @@
 // Turns a pose and a fan of distance readings into beams on the grid.
+import math { tau }
 import ./grid { Beams, Point, max_units, units_per_cell }
 
 // Where the range finder was. The heading is in radians, counterclockwise from the x axis.
@@ -24,7 +25,7 @@ BadScan is Shown {
   }
 }
 
-// Much beyond this, neighboring floats are whole radians apart, and have no sine.
+// Much beyond this, neighboring floats are whole radians apart, and can't say which way is meant.
 const max_angle = 1e15
 
 // Whether a reading is the distance to something. Drivers report a lost beam in many ways.
@@ -56,11 +57,18 @@ inline fn on_grid(x: F64, y: F64) -> Point? {
   Point { x: try x.to_int(-max_units, max_units), y: try y.to_int(-max_units, max_units) }
 }
 
+// Returns an angle that points the same way, and is at most one turn from 0. Angles go through this
+// before they're added, since a large one would round away a small one.
+fn within_a_turn(angle: F64) -> F64 {
+  if angle.abs() <= tau { angle } else { angle.sin_full_range().atan2(angle.cos_full_range()) }
+}
+
 // Where one of a fan's beams ends, or none if that's off the grid.
 pub spec fn end_of(pose: Pose, fan: Fan, cell_size: F64, beam: Int) -> Point? {
   require 0 <= beam < fan.ranges.size
 
-  angle = pose.heading + fan.first_angle + F64(beam) * fan.angle_step
+  first_angle = within_a_turn(pose.heading) + within_a_turn(fan.first_angle)
+  angle = first_angle + F64(beam) * within_a_turn(fan.angle_step)
   range = F64(fan.ranges[beam])
   nearest_point(pose.x + range * angle.cos(), pose.y + range * angle.sin(), cell_size)
 }
@@ -102,7 +110,7 @@ pub fn aim(pose: Pose, fan: Fan, cell_size: F64) -> Beams fails BadScan {
   if not (first_angle.abs() <= max_angle and sweep.abs() <= max_angle) { fail :bad_angle }
   if not (fan.max_range > 0) { fail :bad_max_range }
 
-  (xs, ys) = project(pose, fan, first_angle, cell_size)
+  (xs, ys) = project(pose, fan, cell_size)
   var ends = List<Point>()
   ends.reserve(fan.ranges.size)
   for beam, range in fan.ranges {
@@ -120,20 +128,21 @@ pub fn aim(pose: Pose, fan: Fan, cell_size: F64) -> Beams fails BadScan {
 
 // Works out where every beam ends, in units. It includes those with no return, whose answers mean
 // nothing, since a loop with no tests can be vectorized.
-simd fn project(pose: Pose, fan: Fan, first_angle: F64, cell_size: F64) -> (List<F64>, List<F64>) {
-  proved require identical(first_angle, pose.heading + fan.first_angle)
+simd fn project(pose: Pose, fan: Fan, cell_size: F64) -> (List<F64>, List<F64>) {
   claim result.0.size == fan.ranges.size and result.1.size == fan.ranges.size
   claim every beam in 0..fan.ranges.size {
     on_grid(result.0[beam], result.1[beam]) == end_of(pose, fan, cell_size, beam)
   }
 
+  first_angle = within_a_turn(pose.heading) + within_a_turn(fan.first_angle)
+  angle_step = within_a_turn(fan.angle_step)
   var xs = List.filled(fan.ranges.size, 0.0), ys = List.filled(fan.ranges.size, 0.0)
   for beam, range in fan.ranges {
     invariant every done in 0..beam {
       on_grid(xs[done], ys[done]) == end_of(pose, fan, cell_size, done)
     }
 
-    angle = first_angle + F64(beam) * fan.angle_step
+    angle = first_angle + F64(beam) * angle_step
     xs[beam] = to_units(pose.x + F64(range) * angle.cos(), cell_size)
     ys[beam] = to_units(pose.y + F64(range) * angle.sin(), cell_size)
   }
