@@ -81,12 +81,12 @@ For every map, after any series of calls:
 - **Which cells a beam marks.** It hits the cell that it ends in, and clears just those that some length of it lies in, so none beyond its wall. src/geometry.stet says what that means at edges and corners.
 - **Refusals.** `add` and `correct` accept every scan whose pose and returns are on the grid, and whose angles and `max_range` are within the limits in NOTES.md. They refuse all others. `correct` and `withdraw` also refuse an id that isn't in the map, and `withdraw` refuses nothing else. A refused call leaves the map exactly as it was.
 - **Stored scans.** Each of those calls changes the stored pose and readings of its own scan and no other, and a map never gives out an id twice.
-- **States.** A cell's state follows from its counts and the thresholds. It's never open unless a scan in the map saw through it, and by default never if one hit it. It's never blocked or disputed unless one hit it, and it's unseen exactly when none did either.
+- **States.** A cell's state follows from its counts and the thresholds. It's never open unless a scan in the map saw through it, and by default never if one hit it. It's never blocked or disputed unless one hit it, and it's unseen exactly when none did either. With no thresholds given, `state` and `picture` follow the table of states above.
 - **Pictures.** A picture's `at` and `states` have the state of each cell of its area in the right place, and `at` has nothing outside it. `picture` fails only if the area is over `max_cells`. `bounds` is the smallest area that holds every seen cell.
 - **Positions.** `cell_at` returns the cell that holds a position, once that's rounded to a 256th of a cell, on every side of the origin.
 - **No crashes.** Every loop ends, and no index, sum or conversion can fail, apart from the checks that are listed last on this page.
 
-The claims are in rubblemap.stet, and proved.stet states SPEC.md's three rules again as laws about several calls. `stet prove --list-claims` lists them all.
+The claims are in rubblemap.stet, and proved.stet states SPEC.md's three rules again as laws about several calls, with one more for the default thresholds. `stet prove --list-claims` lists them all.
 
 ### Where the proofs stop
 
@@ -99,7 +99,7 @@ The claims are in rubblemap.stet, and proved.stet states SPEC.md's three rules a
 - That beams point the right way and reach as far as they should, so that an ordinary scan is on the grid. A slow model, which works out a beam's cells in another way and counts the remaining scans from scratch, checks this and the geometry that the claims use.
 - That `to_text` and `to_png` show a picture's states, and that the PNG file is valid, even one of over 1 MiB.
 - Which failure a refused call gives, and its message.
-- The default thresholds and `max_cells`, and what `scan_count` and `tile_count` return.
+- The default `max_cells`, and what `scan_count` and `tile_count` return.
 
 ## What's checked at run time
 

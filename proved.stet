@@ -2,7 +2,7 @@
 // counts that a user sees, and not of the package's own account of what a scan marks.
 //
 // This file is only here for its proofs, and the package's users can't import it.
-import ./rubblemap { Cell, Fan, FloorMap, Pose, Scan, no_return }
+import ./rubblemap { Cell, Fan, FloorMap, Pose, Scan, State, no_return }
 import ./src/grid { Point }
 import ./src/sensor { has_return_at }
 
@@ -101,4 +101,19 @@ pub fn correct_a_pose(
   id = corrected.add(wrong, fan)
   corrected.correct(id, right)
   _ = never_wrong.add(right, fan) catch _ { never }
+}
+
+// With no thresholds given, a cell is open only if no scan hit it, and blocked if half or more did.
+pub fn show_by_default(map: FloorMap, cell: Cell) -> (State, State?) {
+  spec hits = map.evidence(cell).hits
+  spec passes = map.evidence(cell).passes
+
+  claim if succeeds {
+    (result.0 is :open) == (hits == 0 and passes > 0)
+      and (result.0 is :blocked) == (hits > 0 and hits >= passes)
+  }
+
+  claim if succeeds { (result.1 else State.unseen) == result.0 }
+
+  (map.state(cell), map.picture().at(cell))
 }
