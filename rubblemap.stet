@@ -96,6 +96,7 @@ UnknownScan is Shown {
 
 // Makes a map in which nothing has been seen. `cell_size` is the length of a cell's side.
 pub fn FloorMap.new(cell_size: F64) -> FloorMap fails BadCellSize {
+  claim never panics
   claim succeeds == (0.0 < cell_size < F64.infinity())
   claim if succeeds {
     identical(result.cell_size, cell_size) and result.scan_count() == 0
@@ -108,7 +109,7 @@ pub fn FloorMap.new(cell_size: F64) -> FloorMap fails BadCellSize {
 // Draws a scan, and keeps its readings so that it can be taken back.
 pub fn FloorMap.add(edit self, pose: Pose, take fan: Fan) -> ScanId fails BadScan {
   claim terminates
-  claim never panics except [FloorMap.add]  // Its count of ids would overflow after 2^63 scans.
+  claim never panics except [FloorMap.new_id]
   claim succeeds == is_drawable(pose, fan, @cell_size)
   claim if succeeds {
     every cell: Cell {
@@ -131,10 +132,16 @@ pub fn FloorMap.add(edit self, pose: Pose, take fan: Fan) -> ScanId fails BadSca
   claim if succeeds { old @next_number <= result.number < @next_number }
 
   patches = patches_of(pose, fan, @cell_size)
+  id = @new_id()
   @tiles.add(patches)
+  @scans[id] = Scan { pose, fan }
+  id
+}
+
+// The count would overflow after 2^63 scans. That's the only panic that `add` is allowed.
+fn FloorMap.new_id(edit self) -> ScanId {
   id = ScanId { number: @next_number }
   @next_number += 1
-  @scans[id] = Scan { pose, fan }
   id
 }
 
@@ -237,6 +244,7 @@ pub fn FloorMap.evidence(self, cell: Cell) -> Evidence {
 pub fn FloorMap.cell_at(self, x: F64, y: F64) -> Cell? {
   spec nearest = sensor.nearest_point(x, y, @cell_size)
 
+  claim never panics
   claim (result is none) == (nearest is none)
   claim if result is some(cell) and nearest is some(point) {
     0 <= point.x - 256 * cell.x < 256 and 0 <= point.y - 256 * cell.y < 256
@@ -250,6 +258,8 @@ pub fn FloorMap.cell_at(self, x: F64, y: F64) -> Cell? {
 pub fn FloorMap.state(self, cell: Cell, thresholds: Thresholds = Thresholds {}) -> State {
   spec is_hit = @scans.values().any(scan => scan.mark(@cell_size, cell) == :hit)
   spec is_passed = @scans.values().any(scan => scan.mark(@cell_size, cell) == :pass)
+
+  claim never panics
 
   // Nobody is sent where no scan in the map has seen through, or by default where one found a wall.
   claim if result is :open { is_passed and (thresholds.open_up_to > 0 or not is_hit) }

@@ -33,6 +33,7 @@ TooLarge is Shown {
 
 // Returns none for a cell that's outside the picture.
 pub fn Picture.at(self, cell: Cell) -> State? {
+  claim never panics
   claim (result is not none) == @area.has(cell)
   claim if @area.has(cell) {
     result == @states[(@area.high.y - cell.y) * @area.width() + (cell.x - @area.low.x)]
@@ -43,6 +44,9 @@ pub fn Picture.at(self, cell: Cell) -> State? {
 
 // Returns a line for each row, with each state's symbol.
 pub fn Picture.to_text(self) -> Text {
+  claim terminates
+  claim never panics
+
   var text = ""
   for row in @states.chunks(@area.width()) {
     for state in row { text.push_char(state.symbol) }
@@ -55,6 +59,8 @@ pub fn Picture.to_text(self) -> Text {
 // Returns the contents of a PNG file, with a pixel for each cell in its state's color.
 pub fn Picture.to_png(self) -> List<u8> {
   require @area.width() < 1 << 31, @area.height() < 1 << 31  // PNG allows no more.
+  claim terminates
+  claim never panics
 
   palette = State.all.map(state => state.color)
   png.encode(@area.width(), @area.height(), palette, @states, state => Int(state))
