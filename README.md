@@ -96,7 +96,8 @@ The claims are in rubblemap.stet, and proved.stet states SPEC.md's three rules a
 
 ## What's only tested
 
-- That beams point the right way and reach as far as they should, so that an ordinary scan is on the grid. A slow model, which works out a beam's cells in another way and counts the remaining scans from scratch, checks this and the geometry that the claims use.
+- That a beam ends where it pointed, to within a 256th of a cell, so that an ordinary scan is on the grid. This is tried with angles, positions and cells of every size, against a different formula.
+- That the geometry which the claims use is right. A slow model works out a beam's cells in another way, and counts the remaining scans from scratch.
 - That `to_text` and `to_png` show a picture's states, and that the PNG file is valid, even one of over 1 MiB.
 - Which failure a refused call gives, and its message.
 - The default `max_cells`, and what `scan_count` and `tile_count` return.

@@ -230,7 +230,7 @@ pub fn FloorMap.scan(self, id: ScanId) -> read Scan? { @scans.get(id) }
 
 pub fn FloorMap.scan_count(self) -> Size { @scans.size }
 
-// How many tiles of 64 by 64 cells hold evidence. The others take no memory.
+// How many tiles of 64 by 64 cells hold evidence. The others aren't stored.
 pub fn FloorMap.tile_count(self) -> Size { @tiles.by_key.size }
 
 pub fn FloorMap.evidence(self, cell: Cell) -> Evidence {
