@@ -46,7 +46,7 @@ Distances are in meters (or any one unit), with x to the right and y upward. Ang
 | `evidence(cell)`, `state(cell)` | Returns a cell's counts of hits and passes, or what they mean. |
 | `scan(id)`, `scan_count()`, `tile_count()`, `bounds()` | Say what the map holds. |
 
-A reading counts only if it's more than 0 and less than the fan's `max_range`. Anything else, such as `no_return` or NaN, draws no wall and clears no space. Each scan adds at most one hit or one pass to a cell, and a hit wins.
+A reading counts only if it's more than 0, at least the fan's `min_range`, and less than its `max_range`. Anything else, such as `no_return` or NaN, draws no wall and clears no space. `min_range` is 0 unless you give one. Do give it if your range finder reports an error as a tiny distance, which would draw a wall under the robot. Each scan adds at most one hit or one pass to a cell, and a hit wins.
 
 | State | Of the scans that saw the cell | Text | PNG |
 |-|-|-|-|

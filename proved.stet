@@ -22,10 +22,11 @@ pub fn add_one_scan(edit map: FloorMap, pose: Pose, fan: Fan) {
   _ = map.add(pose, fan)
 }
 
-// Beams that never came back change nothing, not even the cell under the robot.
+// Beams that never came back, or whose readings are below min_range, change nothing, not even the
+// cell under the robot.
 pub fn add_lost_beams(edit map: FloorMap, pose: Pose, fan: Fan) {
   proved require every range in fan.ranges {
-    range.is_nan() or range <= 0 or range >= fan.max_range
+    range.is_nan() or range <= 0 or range < fan.min_range or range >= fan.max_range
   }
 
   claim have_same_counts(map, old map)
@@ -44,6 +45,7 @@ pub fn add_with_one_lost_beam(
   proved require identical(a, b) and beam < fan.ranges.size
   proved require fan.ranges[beam].is_nan()
     or fan.ranges[beam] <= 0
+    or fan.ranges[beam] < fan.min_range
     or fan.ranges[beam] >= fan.max_range
   claim have_same_counts(a, b)
 

@@ -29,7 +29,8 @@ pub type Area = picture.Area
 pub type Picture = picture.Picture
 pub type TooLarge = picture.TooLarge
 
-// A reading for a beam that never came back. So is any reading that isn't between 0 and max_range.
+// A reading for a beam that never came back. So is any reading that isn't between 0 and max_range,
+// or is below min_range.
 pub const no_return: F32 = sensor.no_return
 
 // Names a scan in the map that it was added to. That map never gives the same id to another scan.

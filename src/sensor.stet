@@ -7,12 +7,19 @@ pub data Pose { x: F64, y: F64, heading: F64 }
 
 // One sweep of the range finder. Beam i points `first_angle + i * angle_step` radians
 // counterclockwise from the pose's heading, and measured the distance `ranges[i]`.
-pub data Fan { first_angle: F64, angle_step: F64, max_range: F32, ranges: List<F32> }
+pub data Fan {
+  first_angle: F64,
+  angle_step: F64,
+  // Some range finders report an error as a tiny distance. A reading below this is no return.
+  min_range: F32 = 0.0,
+  max_range: F32,
+  ranges: List<F32>,
+}
 
 // The usual reading for a beam that never came back. See `Fan.is_return` for the others.
 pub const no_return = F32.infinity()
 
-pub type BadScan = pose_off_grid | bad_angle | bad_max_range | beam_off_grid(Int)
+pub type BadScan = pose_off_grid | bad_angle | bad_max_range | beam_off_grid(Int) | bad_min_range
 
 BadScan is Shown {
   fn text(self) -> Text {
@@ -21,6 +28,7 @@ BadScan is Shown {
       :bad_angle => "the heading or an angle of the fan isn't a usable number of radians"
       :bad_max_range => "the fan's max_range isn't more than 0"
       :beam_off_grid(beam) => "beam {beam} doesn't end within 2^30 cells of the origin"
+      :bad_min_range => "the fan's min_range isn't at least 0 and less than its max_range"
     }
   }
 }
@@ -30,10 +38,12 @@ const max_angle = 1e15
 
 // Whether a reading is the distance to something. Drivers report a lost beam in many ways.
 pub fn Fan.is_return(self, range: F32) -> Bool {
-  claim result == not (range.is_nan() or @max_range.is_nan() or range <= 0 or range >= @max_range)
+  spec has_nan = range.is_nan() or @min_range.is_nan() or @max_range.is_nan()
+
+  claim result == not (has_nan or range <= 0 or range < @min_range or range >= @max_range)
   claim if result { range.is_finite() }
 
-  0 < range < @max_range
+  range > 0 and @min_range <= range < @max_range
 }
 
 // Returns the nearest point on the grid, or none if the position is beyond it or isn't a number.
@@ -85,7 +95,7 @@ pub spec fn is_drawable(pose: Pose, fan: Fan, cell_size: F64) -> Bool {
   nearest_point(pose.x, pose.y, cell_size) is not none
     and (pose.heading + fan.first_angle).abs() <= 1e15
     and (fan.angle_step * F64(fan.ranges.size)).abs() <= 1e15
-    and fan.max_range > 0
+    and 0 <= fan.min_range < fan.max_range
     and every beam, range in fan.ranges {
       if fan.is_return(range) { end_of(pose, fan, cell_size, beam) is not none }
     }
@@ -111,6 +121,17 @@ pub fn aim(pose: Pose, fan: Fan, cell_size: F64) -> Beams fails BadScan {
   if not (fan.max_range > 0) { fail :bad_max_range }
 
   (xs, ys) = project(pose, fan, cell_size)
+  if not (0 <= fan.min_range < fan.max_range) {
+    // A beam that's off the grid is reported first, and a bad min_range mustn't hide it.
+    for beam, range in fan.ranges {
+      if 0 < range < fan.max_range and on_grid(xs[beam], ys[beam]) is none {
+        fail :beam_off_grid(beam)
+      }
+    }
+
+    fail :bad_min_range
+  }
+
   var ends = List<Point>()
   ends.reserve(fan.ranges.size)
   for beam, range in fan.ranges {

@@ -13,6 +13,13 @@ pub fn all_around(take ranges: List<F32>) -> Fan {
   Fan { first_angle: 0.0, angle_step: 2.0 * pi / F64(ranges.size), max_range: 200.0, ranges }
 }
 
+// The middle of cell (0, 0), on a map whose cells are 0.5 wide.
+pub const start = Pose { x: 0.25, y: 0.25, heading: 0.0 }
+
+pub fn quarter_turns(take ranges: List<F32>) -> Fan {
+  Fan { first_angle: 0.0, angle_step: pi / 2.0, max_range: 12.0, ranges }
+}
+
 // The hits and passes of the first few cells along the x axis.
 pub fn first_cells(map: FloorMap, count: Size) -> List<(Int, Int)> {
   List.filled_by(count, x => {

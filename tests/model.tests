@@ -19,6 +19,7 @@ fn count_from_scratch(scans: [Scan]) -> Map<Pair, Evidence> {
     var ends = List<Pair>()
     for beam, range in fan.ranges {
       if range.is_nan() or range <= 0.0 or range >= fan.max_range { continue }
+      if range < fan.min_range { continue }
       angle = pose.heading + fan.first_angle + F64(beam) * fan.angle_step
       ends.push(position(pose.x + F64(range) * angle.cos(), pose.y + F64(range) * angle.sin()))
     }
@@ -52,6 +53,7 @@ fn random_fan(edit rng: random.Rng) -> Fan {
   Fan {
     first_angle: rng.float() - 0.5,
     angle_step: rng.float() * 0.4 - 0.2,
+    min_range: if rng.chance(0.5) { 0.0 } else { F32(rng.float()) },
     max_range: 3.0,
     ranges,
   }

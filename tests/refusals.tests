@@ -15,6 +15,8 @@ test "a refused scan says what's wrong with it" {
   expect refusal_of(Pose { ..pose, heading: F64.nan() }, fan)
     == "the heading or an angle of the fan isn't a usable number of radians"
   expect refusal_of(pose, Fan { ..fan, max_range: 0.0 }) == "the fan's max_range isn't more than 0"
+  expect refusal_of(pose, Fan { ..fan, min_range: -1.0 })
+    == "the fan's min_range isn't at least 0 and less than its max_range"
 }
 
 test "a beam is named by its place in the fan, counting those with no return" {
