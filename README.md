@@ -9,7 +9,7 @@ import math { pi }
 import rescue/rubblemap { Fan, FloorMap, Pose, no_return }
 
 fn main() {
-  var map = FloorMap.new(0.5)  // Cells are half a meter wide.
+  var map = FloorMap.new(0.5, name: "ground")  // Cells are half a meter wide.
 
   // Four beams, a quarter turn apart. The last one never came back.
   fan = Fan {
@@ -37,7 +37,7 @@ Distances are in meters (or any one unit), with x to the right and y upward. Ang
 
 | Call | What it does |
 |-|-|
-| `FloorMap.new(cell_size)` | Makes an empty map. It grows in every direction as scans arrive. |
+| `FloorMap.new(cell_size)` | Makes an empty map. It grows in every direction as scans arrive. You can also give it a `name`, which `name()` returns. |
 | `add(pose, fan)` | Draws a scan, and returns its id. |
 | `correct(id, pose)` | Removes a scan, and draws it again from another pose. |
 | `withdraw(id)` | Removes a scan, and returns it. |
@@ -56,6 +56,12 @@ A reading counts only if it's more than 0, at least the fan's `min_range`, and l
 | unseen | there are none | a space | gray |
 
 To forgive the odd echo from dust, write `map.picture(thresholds: Thresholds { open_up_to: 5, blocked_from: 60 })`, in percent. NOTES.md has the finer points.
+
+## A map for each floor
+
+Give each floor's map its own name. An id then only works in a map of the name that it was given out under. In any other, `withdraw` and `correct` fail with `UnknownScan`, and `scan` finds nothing. Names are compared exactly, so "Ground" isn't "ground".
+
+Nothing can tell maps of the same name apart, such as two unnamed maps, or two copies of one. Given the other's id, such a map may read, move or withdraw a different scan, with no complaint. That also goes for a map that was put back to an earlier copy.
 
 ## The demo
 

@@ -2,7 +2,7 @@
 // counts that a user sees, and not of the package's own account of what a scan marks.
 //
 // This file is only here for its proofs, and the package's users can't import it.
-import ./rubblemap { Cell, Fan, FloorMap, Pose, Scan, State, no_return }
+import ./rubblemap { Cell, Fan, FloorMap, Pose, Scan, ScanId, State, no_return }
 import ./src/grid { Point }
 import ./src/sensor { has_return_at }
 
@@ -103,6 +103,36 @@ pub fn correct_a_pose(
   id = corrected.add(wrong, fan)
   corrected.correct(id, right)
   _ = never_wrong.add(right, fan) catch _ { never }
+}
+
+// An id from one floor's map never reads, moves or withdraws a scan in a map of another name.
+pub fn use_another_floors_id(
+  edit ground: FloorMap,
+  edit cellar: FloorMap,
+  scan: Scan,
+  pose: Pose,
+) -> Scan? {
+  proved require ground.name() != cellar.name()
+  claim identical(cellar, old cellar)
+  claim if succeeds { result is none }
+
+  id = ground.add(scan.pose, scan.fan)
+  cellar.correct(id, pose) catch _ {}
+  _ = cellar.withdraw(id) catch _ {}
+  cellar.scan(id)
+}
+
+// Nor does it equal any id that such a map gives out.
+pub fn add_to_two_floors(
+  edit ground: FloorMap,
+  edit cellar: FloorMap,
+  a: Scan,
+  b: Scan,
+) -> (ScanId, ScanId) {
+  proved require ground.name() != cellar.name()
+  claim if succeeds { result.0 != result.1 }
+
+  (ground.add(a.pose, a.fan), cellar.add(b.pose, b.fan))
 }
 
 // With no thresholds given, a cell is open only if no scan hit it, and blocked if half or more did.

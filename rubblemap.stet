@@ -33,8 +33,9 @@ pub type TooLarge = picture.TooLarge
 // or is below min_range.
 pub const no_return: F32 = sensor.no_return
 
-// Names a scan in the map that it was added to. That map never gives the same id to another scan.
-pub type ScanId { number: Int }
+// Names a scan in the map that it was added to. That map never gives the same id to another scan,
+// and a map of another name never accepts it. A map's ids all share one copy of its name.
+pub type ScanId { map_name: Frozen<Text>, number: Int }
 
 ScanId is Equal
 
@@ -58,8 +59,10 @@ spec fn Scan.mark(self, cell_size: F64, cell: Cell) -> Mark? {
 
 pub type FloorMap {
   pub readonly cell_size: F64,
+  shared_name: Frozen<Text>,
   tiles: Tiles,
-  scans: Map<ScanId, Scan>,
+  // These are kept by their ids' numbers. Only `number_of` may turn a caller's id into a number.
+  scans: Map<Int, Scan>,
   next_number: Int,
 }
   // The counts are those of the scans that the map holds now, whatever it held before. That's
@@ -68,10 +71,11 @@ pub type FloorMap {
     @tiles.count(mark, cell) == @scans.values().count(scan => scan.mark(@cell_size, cell) == mark)
   }
   claim every _, scan in @scans { is_drawable(scan.pose, scan.fan, @cell_size) }
-  claim every id, _ in @scans { id.number < @next_number }
+  claim every number, _ in @scans { number < @next_number }
   claim every pub method {
     @next_number >= old @next_number and identical(@cell_size, old @cell_size)
   }
+  claim every pub method { @name() == (old self).name() }
 
 // The evidence for a cell, without what a scan adds to it.
 spec fn FloorMap.evidence_apart_from(self, scan: Scan, cell: Cell) -> (Int, Int) {
@@ -96,16 +100,26 @@ UnknownScan is Shown {
 }
 
 // Makes a map in which nothing has been seen. `cell_size` is the length of a cell's side.
-pub fn FloorMap.new(cell_size: F64) -> FloorMap fails BadCellSize {
+//
+// Give each floor's map its own `name`, so that it refuses the others' ids.
+pub fn FloorMap.new(cell_size: F64, name: Str = "") -> FloorMap fails BadCellSize {
   claim never panics
   claim succeeds == (0.0 < cell_size < F64.infinity())
   claim if succeeds {
-    identical(result.cell_size, cell_size) and result.scan_count() == 0
+    identical(result.cell_size, cell_size) and result.name() == name and result.scan_count() == 0
   }
 
   if not (cell_size > 0.0 and cell_size.is_finite()) { fail BadCellSize {} }
-  FloorMap { cell_size, tiles: Tiles(), scans: Map(), next_number: 0 }
+  FloorMap {
+    cell_size,
+    shared_name: Frozen.of(copy name),
+    tiles: Tiles(),
+    scans: Map(),
+    next_number: 0,
+  }
 }
+
+pub fn FloorMap.name(self) -> Str { @shared_name.value }
 
 // Draws a scan, and keeps its readings so that it can be taken back.
 pub fn FloorMap.add(edit self, pose: Pose, take fan: Fan) -> ScanId fails BadScan {
@@ -131,19 +145,25 @@ pub fn FloorMap.add(edit self, pose: Pose, take fan: Fan) -> ScanId fails BadSca
 
   // Since next_number never falls, no earlier scan had this id, even one that was withdrawn.
   claim if succeeds { old @next_number <= result.number < @next_number }
+  claim if succeeds { result.map_name.value == @name() }
 
   patches = patches_of(pose, fan, @cell_size)
   id = @new_id()
   @tiles.add(patches)
-  @scans[id] = Scan { pose, fan }
+  @scans[id.number] = Scan { pose, fan }
   id
 }
 
 // The count would overflow after 2^63 scans. That's the only panic that `add` is allowed.
 fn FloorMap.new_id(edit self) -> ScanId {
-  id = ScanId { number: @next_number }
+  id = ScanId { map_name: @shared_name, number: @next_number }
   @next_number += 1
   id
+}
+
+// Returns none for an id that was given out under another name.
+fn FloorMap.number_of(self, id: ScanId) -> Int? {
+  if id.map_name == @shared_name { id.number } else { none }
 }
 
 // Takes a scan out and returns it. Every count is then what it would be had the scan never been
@@ -167,7 +187,8 @@ pub fn FloorMap.withdraw(edit self, id: ScanId) -> Scan fails UnknownScan {
     other == id or identical(@scan(other), (old self).scan(other))
   }
 
-  scan = @scans.swap_remove(id) else fail UnknownScan { id }
+  number = @number_of(id) else fail UnknownScan { id }
+  scan = @scans.swap_remove(number) else fail UnknownScan { id }
   @tiles.remove(patches_of_drawn(scan, @cell_size))
   scan
 }
@@ -195,7 +216,8 @@ pub fn FloorMap.correct(edit self, id: ScanId, pose: Pose) fails UnknownScan | B
     other == id or identical(@scan(other), (old self).scan(other))
   }
 
-  edit scan = @scans.get(id) else fail UnknownScan { id }
+  number = @number_of(id) else fail UnknownScan { id }
+  edit scan = @scans.get(number) else fail UnknownScan { id }
 
   // Adding comes first, since it's the step that can fail, and it saves freeing a tile that both
   // poses touch.
@@ -227,7 +249,11 @@ fn patches_of_drawn(scan: Scan, cell_size: F64) -> List<Patch> {
 }
 
 // Returns a scan as it's now drawn, or none if it isn't in the map.
-pub fn FloorMap.scan(self, id: ScanId) -> read Scan? { @scans.get(id) }
+pub fn FloorMap.scan(self, id: ScanId) -> read Scan? {
+  claim if id.map_name.value != @name() { result is none }
+
+  @scans.get(try @number_of(id))
+}
 
 pub fn FloorMap.scan_count(self) -> Size { @scans.size }
 
