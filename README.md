@@ -37,7 +37,7 @@ Distances are in meters (or any one unit), with x to the right and y upward. Ang
 
 | Call | What it does |
 |-|-|
-| `FloorMap.new(cell_size)` | Makes an empty map. It grows in every direction as scans arrive. You can also give it a `name`, which `name()` returns. |
+| `FloorMap.new(cell_size)` | Makes an empty map. It grows in every direction as scans arrive. You can also give it a `name`, which `name()` returns, and a `max_beam_cells`. |
 | `add(pose, fan)` | Draws a scan, and returns its id. |
 | `correct(id, pose)` | Removes a scan, and draws it again from another pose. |
 | `withdraw(id)` | Removes a scan, and returns it. |

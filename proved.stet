@@ -61,6 +61,17 @@ pub fn add_with_one_lost_beam(
   _ = b.add(pose, other)
 }
 
+// One return that's too long gets its whole scan refused, wherever the robot is.
+pub fn add_a_wild_scan(edit map: FloorMap, pose: Pose, fan: Fan, beam: Size) {
+  proved require beam < fan.ranges.size
+  proved require fan.ranges[beam] > 0 and fan.min_range <= fan.ranges[beam] < fan.max_range
+  proved require F64(fan.ranges[beam]) / map.cell_size > F64(map.max_beam_cells)
+  claim fails
+  claim identical(map, old map)
+
+  _ = map.add(pose, fan)
+}
+
 // One map gets a misplaced scan, and then both get more. Once it's withdrawn, they agree again.
 pub fn withdraw_after_more_scans(
   edit with_it: FloorMap,

@@ -59,6 +59,7 @@ spec fn Scan.mark(self, cell_size: F64, cell: Cell) -> Mark? {
 
 pub type FloorMap {
   pub readonly cell_size: F64,
+  pub readonly max_beam_cells: Size,
   shared_name: Frozen<Text>,
   tiles: Tiles,
   // These are kept by their ids' numbers. Only `number_of` may turn a caller's id into a number.
@@ -75,7 +76,9 @@ pub type FloorMap {
   claim every pub method {
     @next_number >= old @next_number and identical(@cell_size, old @cell_size)
   }
-  claim every pub method { @name() == (old self).name() }
+  claim every pub method {
+    @name() == (old self).name() and @max_beam_cells == old @max_beam_cells
+  }
 
 // The evidence for a cell, without what a scan adds to it.
 spec fn FloorMap.evidence_apart_from(self, scan: Scan, cell: Cell) -> (Int, Int) {
@@ -102,16 +105,23 @@ UnknownScan is Shown {
 // Makes a map in which nothing has been seen. `cell_size` is the length of a cell's side.
 //
 // Give each floor's map its own `name`, so that it refuses the others' ids.
-pub fn FloorMap.new(cell_size: F64, name: Str = "") -> FloorMap fails BadCellSize {
+//
+// A scan's memory grows with its beams' lengths, so a single wild one could use it all up.
+// `max_beam_cells` turns that into a failure.
+pub fn FloorMap.new(cell_size: F64, name: Str = "", max_beam_cells: Size = 8192) -> FloorMap
+    fails BadCellSize {
   claim never panics
   claim succeeds == (0.0 < cell_size < F64.infinity())
   claim if succeeds {
     identical(result.cell_size, cell_size) and result.name() == name and result.scan_count() == 0
   }
 
+  claim if succeeds { result.max_beam_cells == max_beam_cells }
+
   if not (cell_size > 0.0 and cell_size.is_finite()) { fail BadCellSize {} }
   FloorMap {
     cell_size,
+    max_beam_cells,
     shared_name: Frozen.of(copy name),
     tiles: Tiles(),
     scans: Map(),
@@ -123,9 +133,15 @@ pub fn FloorMap.name(self) -> Str { @shared_name.value }
 
 // Draws a scan, and keeps its readings so that it can be taken back.
 pub fn FloorMap.add(edit self, pose: Pose, take fan: Fan) -> ScanId fails BadScan {
+  spec too_long = (old fan).first_too_long(old @cell_size, old @max_beam_cells)
+
   claim terminates
   claim never panics except [FloorMap.new_id]
-  claim succeeds == is_drawable(pose, fan, @cell_size)
+  claim succeeds == (is_drawable(pose, fan, @cell_size) and too_long is none)
+  claim if is_drawable(pose, fan, @cell_size) and too_long is some(beam) {
+    fails :beam_too_long(beam)
+  }
+
   claim if succeeds {
     every cell: Cell {
       @evidence_apart_from(Scan { pose, fan }, cell) == (old self).counts(cell)
@@ -146,6 +162,11 @@ pub fn FloorMap.add(edit self, pose: Pose, take fan: Fan) -> ScanId fails BadSca
   // Since next_number never falls, no earlier scan had this id, even one that was withdrawn.
   claim if succeeds { old @next_number <= result.number < @next_number }
   claim if succeeds { result.map_name.value == @name() }
+
+  if fan.first_too_long(@cell_size, @max_beam_cells) is some(beam) {
+    _ = aim(pose, fan, @cell_size)  // Any other fault is reported first. Aiming draws nothing.
+    fail :beam_too_long(beam)
+  }
 
   patches = patches_of(pose, fan, @cell_size)
   id = @new_id()

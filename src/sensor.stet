@@ -19,7 +19,13 @@ pub data Fan {
 // The usual reading for a beam that never came back. See `Fan.is_return` for the others.
 pub const no_return = F32.infinity()
 
-pub type BadScan = pose_off_grid | bad_angle | bad_max_range | beam_off_grid(Int) | bad_min_range
+pub type BadScan =
+  | pose_off_grid
+  | bad_angle
+  | bad_max_range
+  | beam_off_grid(Int)
+  | bad_min_range
+  | beam_too_long(Int)
 
 BadScan is Shown {
   fn text(self) -> Text {
@@ -29,6 +35,7 @@ BadScan is Shown {
       :bad_max_range => "the fan's max_range isn't more than 0"
       :beam_off_grid(beam) => "beam {beam} doesn't end within 2^30 cells of the origin"
       :bad_min_range => "the fan's min_range isn't at least 0 and less than its max_range"
+      :beam_too_long(beam) => "beam {beam} is too long for the map's max_beam_cells"
     }
   }
 }
@@ -44,6 +51,14 @@ pub fn Fan.is_return(self, range: F32) -> Bool {
   claim if result { range.is_finite() }
 
   range > 0 and @min_range <= range < @max_range
+}
+
+// Finds the first beam that came back from more than `max_cells` cells away.
+pub fn Fan.first_too_long(self, cell_size: F64, max_cells: Size) -> Int? {
+  claim result
+    == @ranges.find_where(range => @is_return(range) and F64(range) / cell_size > F64(max_cells))
+
+  @ranges.find_where(range => F64(range) / cell_size > F64(max_cells) and @is_return(range))
 }
 
 // Returns the nearest point on the grid, or none if the position is beyond it or isn't a number.
@@ -90,7 +105,8 @@ pub spec fn has_return_at(pose: Pose, fan: Fan, cell_size: F64, end: Point) -> B
   }
 }
 
-// The scans that have to be accepted. The limits are those in NOTES.md.
+// The scans that have to be accepted, unless a return is too long. The limits are those in
+// NOTES.md.
 pub spec fn is_drawable(pose: Pose, fan: Fan, cell_size: F64) -> Bool {
   nearest_point(pose.x, pose.y, cell_size) is not none
     and (pose.heading + fan.first_angle).abs() <= 1e15

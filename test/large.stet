@@ -29,7 +29,7 @@ fn a_million_beams() {
 }
 
 fn beams_of_100_kilometers() {
-  var map = FloorMap.new(0.05)
+  var map = FloorMap.new(0.05, max_beam_cells: 2_000_000)
   id = map.add(Pose { ..start, heading: 0.7 }, circle(4, 100_000.0))
   map.correct(id, start)
   check(map.state(Cell { x: 0, y: -2_000_000 }) is :blocked, "a long beam ends in a wall")

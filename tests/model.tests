@@ -13,13 +13,16 @@ fn position(x: F64, y: F64) -> Pair {
   (units[0], units[1])
 }
 
+fn is_return(fan: Fan, range: F32) -> Bool {
+  not (range.is_nan() or range <= 0.0 or range < fan.min_range or range >= fan.max_range)
+}
+
 fn count_from_scratch(scans: [Scan]) -> Map<Pair, Evidence> {
   var counts = Map<Pair, Evidence>()
   for Scan { pose, fan } in scans {
     var ends = List<Pair>()
     for beam, range in fan.ranges {
-      if range.is_nan() or range <= 0.0 or range >= fan.max_range { continue }
-      if range < fan.min_range { continue }
+      if not is_return(fan, range) { continue }
       angle = pose.heading + fan.first_angle + F64(beam) * fan.angle_step
       ends.push(position(pose.x + F64(range) * angle.cos(), pose.y + F64(range) * angle.sin()))
     }
@@ -116,6 +119,25 @@ test "a picture of any area shows what the counts say" (thresholds: Thresholds, 
   for area in [map.bounds(), area_around(corners)].filter_map(area => area) {
     expect_picture(map, counts, area, thresholds)
   }
+}
+
+test "a scan is refused for its first return that's over the limit" (seed: u32) {
+  var rng = random.new(seed)
+  limit = rng.below(35)
+  var map = FloorMap.new(cell_size, max_beam_cells: limit), accepted = List<Scan>()
+  for _ in 0..4 {
+    (pose, fan) = (random_pose(edit rng), random_fan(edit rng))
+    first =
+      fan.ranges.find_where(range => is_return(fan, range) and F64(range) / cell_size > F64(limit))
+    if first is some(beam) {
+      expect map.add(pose, fan) fails :beam_too_long(beam)
+    } else {
+      _ = map.add(pose, fan)
+      accepted.push(Scan { pose, fan })
+    }
+  }
+
+  expect_same(map, accepted)
 }
 
 type Step = add | add_three | correct | withdraw

@@ -24,6 +24,11 @@ test "a beam is named by its place in the fan, counting those with no return" {
     == "beam 3 doesn't end within 2^30 cells of the origin"
 }
 
+test "a beam that's too long is named, and so is the limit" {
+  fan = Fan { ..ahead([no_return, 2.0, 9000.0, 9500.0]), max_range: 10_000.0 }
+  expect refusal_of(in_cell(0, 0), fan) == "beam 2 is too long for the map's max_beam_cells"
+}
+
 test "a scan that isn't in the map is named" {
   var map = FloorMap.new(1.0)
   _ = map.add(in_cell(0, 0), ahead([1.0]))
