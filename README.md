@@ -63,6 +63,19 @@ Give each floor's map its own name. An id then only works in a map of the name t
 
 Nothing can tell maps of the same name apart, such as two unnamed maps, or two copies of one. Given the other's id, such a map may read, move or withdraw a different scan, with no complaint. That also goes for a map that was put back to an earlier copy.
 
+## Beams that are too long
+
+`add` refuses a whole scan, before it draws any of it, if a return is more than `max_beam_cells` cells long. The failure is `:beam_too_long`, with the first such beam. The default is 8,192 cells, which is 409 meters with cells of 5 cm. For longer beams, write `FloorMap.new(0.05, max_beam_cells: 20_000)`.
+
+The worst scan that the default allows has walls all over a circle of that radius, which is 52,000 tiles. These are the measured peaks of a program that holds just one scan:
+
+| Scan | To add it | To withdraw it | To move it far away |
+|-|-|-|-|
+| 1,081 beams in a circle, all at the limit | 140 MB | 170 MB | 205 MB |
+| The worst, with 524,288 beams (test/large.stet) | 155 MB | 215 MB | 275 MB |
+
+That grows with the square of the limit. More beams reach hardly any more tiles, but each takes up to 36 bytes while its scan is drawn, and their number isn't limited.
+
 ## The demo
 
     stet build demo/main.stet -o tmp/demo && (cd tmp && ./demo)

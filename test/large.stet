@@ -38,6 +38,20 @@ fn beams_of_100_kilometers() {
   check(map.tile_count() == 0, "withdrawing it leaves nothing")
 }
 
+// Each lap of beams is 32 cells shorter than the last, so the tiles in reach get hits as well as
+// passes. That takes the most memory that the default max_beam_cells allows.
+fn the_worst_default_scan() {
+  var map = FloorMap.new(0.5)
+  ranges = List.filled_by(2048 * 256, beam => F32(4096 - 16 * (beam / 2048)))
+  id = map.add(start, Fan { ..circle(2048, 1.0), ranges })
+  check(map.state(Cell { x: 8192, y: 0 }) is :blocked, "it reaches the limit")
+  check(51_000 < map.tile_count() < 52_000, "it fills a circle with a radius of 128 tiles")
+  map.correct(id, Pose { ..start, x: 100_000.0 })
+  check(map.state(Cell { x: 208_192, y: 0 }) is :blocked, "it can be moved")
+  _ = map.withdraw(id)
+  check(map.tile_count() == 0, "withdrawing it frees every tile")
+}
+
 fn the_largest_default_picture() {
   var map = FloorMap.new(0.05)
   _ = map.add(start, circle(1, 0.001))
@@ -51,5 +65,6 @@ fn the_largest_default_picture() {
 fn main() {
   a_million_beams()
   beams_of_100_kilometers()
+  the_worst_default_scan()
   the_largest_default_picture()
 }
