@@ -21,7 +21,7 @@
 - A beam clears every cell that some length of it lies in, including the robot's own. Touching a cell's corner doesn't count. A beam that runs exactly along a grid line counts for the cells above it or to its right.
 - A beam that ends exactly on a cell's edge hits the cell beyond that edge. So for a wall on an edge that's seen from the right or from above, `cell_at` of its position is the cell just in front of it.
 - The grid reaches 2^30 cells each way from the origin, which is 53,000 km with cells of 5 cm. A scan is refused whole if its pose or any return is beyond that, if `heading + first_angle` or the whole sweep (`angle_step` times the number of beams) is NaN or beyond 1e15 either way, if its `max_range` isn't more than 0, or if its `min_range` is negative, NaN or not less than its `max_range`.
-- `add` also refuses a scan whole if a return is too long, and names the first such beam. That's when the reading, divided by the cell size, is more than the map's `max_beam_cells` (8,192 by default). The pose plays no part, so `correct` never fails for this reason. The division is in 64-bit floats, with no allowance for rounding: as an F32, 409.6 is a little over 8,192 cells of 5 cm.
+- `add` also refuses a scan whole if a return is too long, and names the first such beam. That's when the reading, divided by the cell size, is more than the map's `max_beam_cells` (from 0 to 2^56, and 8,192 by default). The pose plays no part, so `correct` never fails for this reason. The division is in 64-bit floats, with no allowance for rounding: as an F32, 409.6 is a little over 8,192 cells of 5 cm.
 - A scan with several faults fails for the first of these: its pose, its angles, its `max_range`, a return off the grid, its `min_range`, a return that's too long. If the `min_range` is bad, returns off the grid are looked for as if it were 0.
 - Withdrawing a scan frees its tiles, but the table that listed them keeps its size.
 - A scan with no returns still gets an id, and a corrected scan keeps its id.

@@ -95,31 +95,33 @@ A beam is drawn as runs of bits, a row at a time (src/pen.stet). Each tile of 64
 For every map, after any series of calls:
 
 - **The counts.** A cell's hits are the number of scans now in the map that have a beam ending in it. Its passes are the number of the others that have a beam running through it. So one scan changes a cell at most once, and a hit wins.
-- **Lost beams.** A reading is a return exactly when it's more than 0 and less than `max_range`. Any other draws no wall and clears no space.
+- **Lost beams.** A reading is a return exactly when it's more than 0, at least `min_range`, and less than `max_range`. Any other draws no wall and clears no space.
 - **Withdrawing** a scan leaves exactly the counts that would exist without it, and **correcting** one gives the counts that the right pose would have given.
 - **Which cells a beam marks.** It hits the cell that it ends in, and clears just those that some length of it lies in, so none beyond its wall. src/geometry.stet says what that means at edges and corners.
-- **Refusals.** `add` and `correct` accept every scan whose pose and returns are on the grid, and whose angles and `max_range` are within the limits in NOTES.md. They refuse all others. `correct` and `withdraw` also refuse an id that isn't in the map, and `withdraw` refuses nothing else. A refused call leaves the map exactly as it was.
+- **Refusals.** `add` and `correct` accept every scan whose pose and returns are on the grid, and whose angles, `min_range` and `max_range` are within the limits in NOTES.md, except that `add` refuses one with a return that's too long. They refuse all others. `correct` and `withdraw` also refuse an id that isn't in the map, and `withdraw` refuses nothing else. A refused call leaves the map exactly as it was.
+- **Long beams.** A return is too long exactly when its reading, divided by the cell size in floats, is more than the map's `max_beam_cells`. If the scan has no other fault, the failure names the first such beam. `correct` never refuses a scan for this.
+- **Names.** A map keeps the name and the `max_beam_cells` that it was made with. An id never reads, moves or withdraws a scan in a map of another name, and never equals an id that such a map gives out.
 - **Stored scans.** Each of those calls changes the stored pose and readings of its own scan and no other, and a map never gives out an id twice.
 - **States.** A cell's state follows from its counts and the thresholds. It's never open unless a scan in the map saw through it, and by default never if one hit it. It's never blocked or disputed unless one hit it, and it's unseen exactly when none did either. With no thresholds given, `state` and `picture` follow the table of states above.
 - **Pictures.** A picture's `at` and `states` have the state of each cell of its area in the right place, and `at` has nothing outside it. `picture` fails only if the area is over `max_cells`. `bounds` is the smallest area that holds every seen cell.
 - **Positions.** `cell_at` returns the cell that holds a position, once that's rounded to a 256th of a cell, on every side of the origin.
 - **No crashes.** Every loop ends, and no index, sum or conversion can fail, apart from the checks that are listed last on this page.
 
-The claims are in rubblemap.stet, and proved.stet states SPEC.md's three rules again as laws about several calls, with one more for the default thresholds. `stet prove --list-claims` lists them all.
+The claims are in rubblemap.stet, and proved.stet states SPEC.md's three rules again as laws about several calls, with more for beams that are too long, other floors' ids and the default thresholds. `stet prove --list-claims` lists them all.
 
 ### Where the proofs stop
 
 - A beam runs between two points that are worked out in floats, with a sine and a cosine, and rounded to a 256th of a cell. The claims use the same formula as the code, so they don't show that it's the right one, or how far it may be from the exact point.
 - They end at a picture's `states`, and say nothing about what `to_text` and `to_png` write.
-- They say nothing about time or memory. A very long beam, or a very large `max_cells`, can use up either.
+- They say nothing about time or memory. A very large `max_beam_cells` or `max_cells` can use up either, and so can a huge number of beams or scans.
 
 ## What's only tested
 
 - That a beam ends where it pointed, to within a 256th of a cell, so that an ordinary scan is on the grid. This is tried with angles, positions and cells of every size, against a different formula.
 - That the geometry which the claims use is right. A slow model works out a beam's cells in another way, and counts the remaining scans from scratch.
 - That `to_text` and `to_png` show a picture's states, and that the PNG file is valid, even one of over 1 MiB.
-- Which failure a refused call gives, and its message.
-- The default `max_cells`, and what `scan_count` and `tile_count` return.
+- Which failure a refused call gives, apart from a beam that's too long, and which comes first if a scan has several faults. The messages are only tested too.
+- The defaults of `min_range`, `name`, `max_beam_cells` and `max_cells`, and what `scan_count` and `tile_count` return.
 
 ## What's checked at run time
 
