@@ -1,7 +1,7 @@
 # Notes
 
 ## Open questions
-- **Can a reading below `min_range` still get its scan refused for ending off the grid?** Such a reading is no return, but a scan that was refused before there was a `min_range` is to fail as it did then. The first rule wins here, so the scan is accepted and the reading draws nothing. It only matters within `min_range` of the grid's edge.
+- **Is it all right that a pattern which lists every field of a `Fan` needs a `..` now?** Existing callers are to work unchanged, but `withdraw` can only give a time if one of its records gains a field, and Stet refuses a pattern that leaves one out. The time is in `Fan`, since callers do take a `Scan` apart as `Scan { pose, fan }`, and none that we have takes a `Fan` apart.
 
 ## Rules that must always hold
 1. One scan changes a cell at most once, however many of its beams reach that cell.
@@ -10,13 +10,16 @@
 4. A beam clears only the cells that it runs through, and nothing behind its wall.
 5. Withdrawing a scan restores exactly the counts that would exist without it, and correcting a pose gives the counts that the right pose would have given.
 6. A call that's refused leaves the map as it was.
-7. The picture never shows a cell as open unless a beam went through it, and by default never if a scan found a wall there.
+7. `picture` never shows a cell as open unless a beam went through it, and by default never if a scan found a wall there. The present view has rule 12 instead.
 8. A reading below `min_range` never draws a wall or clears space.
 9. An id never reads, moves or withdraws a scan in a map of another name.
 10. A scan with a return that's too long is refused, and leaves the map exactly as it was.
+11. The present view depends only on the scans now in the map, their times, the breaks now marked and the settings asked for. It never depends on the order of calls, or on anything withdrawn or removed.
+12. The present view never shows a cell as open or cleared unless a scan in the last period saw through it, and by default never if one in that period hit it.
+13. A cell's counts in all the periods add up to exactly its `evidence`.
 
 ## Other rules
-- A reading is a return exactly when it's more than 0, at least `min_range` (0 by default), and less than `max_range`. No other reading gets its scan refused.
+- A reading is a return exactly when it's more than 0, at least `min_range` (0 by default), and less than `max_range`. No other reading gets its scan refused, even one below a valid `min_range` that would end off the grid.
 - Poses and the ends of beams are rounded to the nearest 256th of a cell, and so is a position given to `cell_at`.
 - A beam clears every cell that some length of it lies in, including the robot's own. Touching a cell's corner doesn't count. A beam that runs exactly along a grid line counts for the cells above it or to its right.
 - A beam that ends exactly on a cell's edge hits the cell beyond that edge. So for a wall on an edge that's seen from the right or from above, `cell_at` of its position is the cell just in front of it.
@@ -29,3 +32,8 @@
 - A map's name is any text, is empty by default, and is kept by a copy. Names are compared exactly, byte for byte. Ids given out under different names are never equal. In another map of the same name, an id may name a different scan.
 - A picture takes a byte for each cell of its rectangle. One of more than 2^30 cells fails with `TooLarge`, unless the caller raises `max_cells`.
 - An empty map has no bounds, and its picture is the one unseen cell (0, 0).
+- A scan's time is its fan's `time`, which is any Int, and 0 by default. So correcting a pose keeps it, and so does adding a withdrawn scan again.
+- Any Int can be a break. A scan at exactly a break's time is after it, and the last period follows the last break even if it holds no scans. A break stays when its scans are withdrawn. Marking one that's there fails with `:already_marked`, and removing one that isn't with `:not_marked`.
+- A period that didn't see a cell gives it no verdict. So "the verdict before" is that of the latest earlier period that did, however long ago.
+- After a verdict of blocked or disputed, open becomes disputed unless that one period has `enough_passes` (from 0 to 2^56, and 3 by default). That disputed is then the verdict before the next, and passes aren't added up across periods. An `enough_passes` of 0 acts as 1 does.
+- The present picture's default area is `bounds()`, which covers every period. Its PNG has four bits a pixel, and `picture`'s has two.
