@@ -14,6 +14,8 @@ pub data Fan {
   min_range: F32 = 0.0,
   max_range: F32,
   ranges: List<F32>,
+  // When the sweep was made, in any unit. It's only ever compared with a map's breaks.
+  time: Int = 0,
 }
 
 // The usual reading for a beam that never came back. See `Fan.is_return` for the others.

@@ -27,3 +27,5 @@ pub fn first_cells(map: FloorMap, count: Size) -> List<(Int, Int)> {
     (evidence.hits, evidence.passes)
   })
 }
+
+pub fn one_reading(range: F32, time: Int) -> Fan { Fan { ..quarter_turns([range]), time } }
