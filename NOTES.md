@@ -33,7 +33,7 @@
 - A picture takes a byte for each cell of its rectangle. One of more than 2^30 cells fails with `TooLarge`, unless the caller raises `max_cells`.
 - An empty map has no bounds, and its picture is the one unseen cell (0, 0).
 - A scan's time is its fan's `time`, which is any Int, and 0 by default. So correcting a pose keeps it, and so does adding a withdrawn scan again.
-- Any Int can be a break. A scan at exactly a break's time is after it, and the last period follows the last break even if it holds no scans. A break stays when its scans are withdrawn. Marking one that's there fails with `:already_marked`, and removing one that isn't with `:not_marked`.
+- Any Int can be a break. A scan at exactly a break's time is after it, and the last period follows the last break even if it holds no scans. A break stays when its scans are withdrawn. Marking one that's there fails with `:already_marked(time)`, and removing one that isn't with `:not_marked(time)`.
 - A period that didn't see a cell gives it no verdict. So "the verdict before" is that of the latest earlier period that did, however long ago.
 - After a verdict of blocked or disputed, open becomes disputed unless that one period has `enough_passes` (from 0 to 2^56, and 3 by default). That disputed is then the verdict before the next, and passes aren't added up across periods. An `enough_passes` of 0 acts as 1 does.
 - The present picture's default area is `bounds()`, which covers every period. Its PNG has four bits a pixel, and `picture`'s has two.

@@ -12,6 +12,7 @@ must only panic explicitly
 import ./src/footprint { Mark, Patch, rasterize, times_put }
 import ./src/geometry { ends_in, runs_through }
 import ./src/grid { Point }
+import ./src/periods { Periods, Span }
 import ./src/picture
 import ./src/sensor { aim, has_return_at, is_drawable }
 import ./src/states
@@ -62,6 +63,7 @@ pub type FloorMap {
   pub readonly max_beam_cells: Size,
   shared_name: Frozen<Text>,
   tiles: Tiles,
+  periods: Periods,
   // These are kept by their ids' numbers. Only `number_of` may turn a caller's id into a number.
   scans: Map<Int, Scan>,
   next_number: Int,
@@ -102,6 +104,17 @@ UnknownScan is Shown {
   fn text(self) -> Text { "scan {@id.number} isn't in the map" }
 }
 
+pub type BadBreak = already_marked(Int) | not_marked(Int)
+
+BadBreak is Shown {
+  fn text(self) -> Text {
+    match self {
+      :already_marked(time) => "there's already a break at {time}"
+      :not_marked(time) => "there's no break at {time}"
+    }
+  }
+}
+
 // Makes a map in which nothing has been seen. `cell_size` is the length of a cell's side.
 //
 // Give each floor's map its own `name`, so that it refuses the others' ids.
@@ -124,6 +137,7 @@ pub fn FloorMap.new(cell_size: F64, name: Str = "", max_beam_cells: Size = 8192)
     max_beam_cells,
     shared_name: Frozen.of(copy name),
     tiles: Tiles(),
+    periods: Periods(),
     scans: Map(),
     next_number: 0,
   }
@@ -171,6 +185,7 @@ pub fn FloorMap.add(edit self, pose: Pose, take fan: Fan) -> ScanId fails BadSca
   patches = patches_of(pose, fan, @cell_size)
   id = @new_id()
   @tiles.add(patches)
+  @periods.add(fan.time, patches)
   @scans[id.number] = Scan { pose, fan }
   id
 }
@@ -210,7 +225,9 @@ pub fn FloorMap.withdraw(edit self, id: ScanId) -> Scan fails UnknownScan {
 
   number = @number_of(id) else fail UnknownScan { id }
   scan = @scans.swap_remove(number) else fail UnknownScan { id }
-  @tiles.remove(patches_of_drawn(scan, @cell_size))
+  patches = patches_of_drawn(scan, @cell_size)
+  @tiles.remove(patches)
+  @periods.remove(scan.fan.time, patches)
   scan
 }
 
@@ -242,9 +259,76 @@ pub fn FloorMap.correct(edit self, id: ScanId, pose: Pose) fails UnknownScan | B
 
   // Adding comes first, since it's the step that can fail, and it saves freeing a tile that both
   // poses touch.
-  @tiles.add(patches_of(pose, scan.fan, @cell_size))
-  @tiles.remove(patches_of_drawn(scan, @cell_size))
+  added = patches_of(pose, scan.fan, @cell_size)
+  @tiles.add(added)
+  @periods.add(scan.fan.time, added)
+
+  removed = patches_of_drawn(scan, @cell_size)
+  @tiles.remove(removed)
+  @periods.remove(scan.fan.time, removed)
   scan.pose = pose
+}
+
+// Says that the building may have changed at this time. A scan at exactly that time is after it.
+//
+// Of the two periods that this makes, the one with fewer scans is drawn again.
+pub fn FloorMap.mark_break(edit self, time: Int) fails BadBreak {
+  if @breaks().has(time) { fail :already_marked(time) }
+
+  period = @periods.holding(time)
+  before = Span { ..@periods.span(period), until: time }
+  after = Span { ..@periods.span(period), from: time }
+  var kept = @periods.take_tiles(@tiles, period), moved = Tiles()
+  if scans_in(@scans, before) < scans_in(@scans, after) {
+    move_scans(edit kept, edit moved, @scans, @cell_size, before)
+    @periods.split(time, moved, kept)
+  } else {
+    move_scans(edit kept, edit moved, @scans, @cell_size, after)
+    @periods.split(time, kept, moved)
+  }
+}
+
+// Joins the periods on each side of a break. The one with fewer scans is drawn again.
+pub fn FloorMap.remove_break(edit self, time: Int) fails BadBreak {
+  period = @breaks().find(time) else fail :not_marked(time)
+  if @breaks().size == 1 {
+    @periods = Periods()
+    return
+  }
+
+  (before, after) = (@periods.span(period), @periods.span(period + 1))
+  var earlier = @periods.take_tiles(@tiles, period)
+  var later = @periods.take_tiles(@tiles, period + 1)
+  if scans_in(@scans, before) < scans_in(@scans, after) {
+    move_scans(edit earlier, edit later, @scans, @cell_size, before)
+    @periods.join(period, later)
+  } else {
+    move_scans(edit later, edit earlier, @scans, @cell_size, after)
+    @periods.join(period, earlier)
+  }
+}
+
+// The breaks' times, in rising order.
+pub fn FloorMap.breaks(self) -> [Int] { @periods.breaks }
+
+fn scans_in(scans: Map<Int, Scan>, span: Span) -> Int {
+  scans.count((_, scan) => span.has(scan.fan.time))
+}
+
+// Takes the scans of a span out of one period's counts, and adds them to another's.
+fn move_scans(
+  edit source: Tiles,
+  edit target: Tiles,
+  scans: Map<Int, Scan>,
+  cell_size: F64,
+  span: Span,
+) {
+  for _, scan in scans {
+    if not span.has(scan.fan.time) { continue }
+    patches = patches_of_drawn(scan, cell_size)
+    source.remove(patches)
+    target.add(patches)
+  }
 }
 
 fn patches_of(pose: Pose, fan: Fan, cell_size: F64) -> List<Patch> fails BadScan {
@@ -286,6 +370,11 @@ pub fn FloorMap.evidence(self, cell: Cell) -> Evidence {
   claim result.passes == @scans.values().count(scan => scan.mark(@cell_size, cell) == :pass)
 
   @tiles.evidence(cell)
+}
+
+// Returns a cell's counts in the period that holds a time.
+pub fn FloorMap.evidence_in_period(self, cell: Cell, time: Int) -> Evidence {
+  @periods.tiles(@tiles, @periods.holding(time)).evidence(cell)
 }
 
 // Returns the cell that holds a position, or none if that's off the grid or isn't a number.

@@ -165,3 +165,76 @@ test "after any changes, the counts are those of the remaining scans" (steps: St
   for id, _ in model { _ = map.withdraw(id) }
   expect map.tile_count() == 0
 }
+
+// Few enough that scans often share a time, and often fall exactly on a break.
+const times: List<Int> = [Int.min_value(), -3, -1, 0, 1, 2, 7, Int.max_value()]
+
+data History { scans: Map<ScanId, Scan> = Map(), breaks: Set<Int> = Set() }
+
+// The counts of each period, oldest first.
+fn History.periods(self) -> List<Map<Pair, Evidence>> {
+  List.filled_by(
+    @breaks.size + 1,
+    period => count_from_scratch(
+      @scans.values().filter(scan => @period_of(scan.fan.time) == period)
+    ),
+  )
+}
+
+fn History.period_of(self, time: Int) -> Int { @breaks.keys().count(start => start <= time) }
+
+type TimedStep = add | add_three | correct | withdraw | mark_break | mark_three | remove_break
+type TimedSteps = List<TimedStep> where it.size <= 16
+
+fn take_step(edit map: FloorMap, edit history: History, step: TimedStep, edit rng: random.Rng) {
+  match step {
+    :add => {
+      fan = Fan { ..random_fan(edit rng), time: times[rng.below(times.size)] }
+      scan = Scan { pose: random_pose(edit rng), fan }
+      history.scans[map.add(scan.pose, scan.fan)] = scan
+    }
+    :add_three => for _ in 0..3 { take_step(edit map, edit history, :add, edit rng) }
+    :correct => if rng.choice(history.scans.keys()) is some(id) {
+      history.scans[id].pose = random_pose(edit rng)
+      map.correct(id, history.scans[id].pose)
+    }
+    :withdraw => if rng.choice(history.scans.keys()) is some(id) {
+      expect map.withdraw(id) == history.scans.swap_remove(id)
+    }
+    :mark_break => {
+      time = times[rng.below(times.size)]
+      if history.breaks.has(time) {
+        expect map.mark_break(time) fails :already_marked(time)
+      } else {
+        map.mark_break(time)
+        history.breaks.add(time)
+      }
+    }
+    :mark_three => for _ in 0..3 { take_step(edit map, edit history, :mark_break, edit rng) }
+    :remove_break => if rng.choice(history.breaks.keys()) is some(time) {
+      map.remove_break(time)
+      history.breaks.swap_remove(time)
+      expect map.remove_break(time) fails :not_marked(time)
+    }
+  }
+}
+
+fn after_steps(steps: [TimedStep], seed: u32) -> (FloorMap, History) {
+  var rng = random.new(seed), map = FloorMap.new(cell_size), history = History {}
+  for step in [TimedStep.add_three] + steps { take_step(edit map, edit history, step, edit rng) }
+  (map, history)
+}
+
+test "after any changes, each period counts its own scans" (steps: TimedSteps, seed: u32) {
+  (map, history) = after_steps(steps, seed)
+  expect map.breaks() == history.breaks.keys().sorted()
+  expect_same(map, history.scans.values())
+
+  periods = history.periods()
+  for (x, y), _ in count_from_scratch(history.scans.values()) {
+    for time in times {
+      expected = periods[history.period_of(time)].get((x, y)) else Evidence { hits: 0, passes: 0 }
+      expect map.evidence_in_period(Cell { x: i32(x), y: i32(y) }, time) == expected
+    }
+  }
+}
