@@ -14,6 +14,7 @@ import ./src/geometry { ends_in, runs_through }
 import ./src/grid { Point }
 import ./src/periods { Periods, Span }
 import ./src/picture
+import ./src/present { Settings }
 import ./src/sensor { aim, has_return_at, is_drawable }
 import ./src/states
 import ./src/tiles { Tiles }
@@ -24,6 +25,7 @@ pub type BadScan = sensor.BadScan
 pub type Cell = grid.Cell
 pub type Evidence = tiles.Evidence
 pub type State = states.State
+pub type PresentState = present.PresentState
 pub type Percent = states.Percent
 pub type Thresholds = states.Thresholds
 pub type Area = picture.Area
@@ -406,6 +408,17 @@ pub fn FloorMap.state(self, cell: Cell, thresholds: Thresholds = Thresholds {}) 
   claim (result is :unseen) == not (is_hit or is_passed)
 
   states.judge(@evidence(cell), thresholds)
+}
+
+// Returns what a cell is like now: whether it fell, was cleared or hasn't been checked since the
+// last break. To open a cell that was blocked or disputed takes `enough_passes` in one period.
+pub fn FloorMap.present_state(
+  self,
+  cell: Cell,
+  thresholds: Thresholds = Thresholds {},
+  enough_passes: Size = 3,
+) -> PresentState {
+  present.state(@periods, @tiles, cell, Settings { thresholds, enough_passes })
 }
 
 // Returns the smallest area that holds every cell that's been seen, or none if there are none.

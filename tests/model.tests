@@ -1,7 +1,8 @@
 // Compares the map with a model that keeps only a list of scans, and counts them from scratch.
 import random
 import rubblemap {
-  Area, Cell, Evidence, Fan, FloorMap, Pose, Scan, ScanId, State, Thresholds, no_return,
+  Area, Cell, Evidence, Fan, FloorMap, Pose, PresentState, Scan, ScanId, State, Thresholds,
+  no_return,
 }
 import ./plain_beams { Pair, touched_by }
 
@@ -235,6 +236,50 @@ test "after any changes, each period counts its own scans" (steps: TimedSteps, s
     for time in times {
       expected = periods[history.period_of(time)].get((x, y)) else Evidence { hits: 0, passes: 0 }
       expect map.evidence_in_period(Cell { x: i32(x), y: i32(y) }, time) == expected
+    }
+  }
+}
+
+// Follows the ticket's words, with a list of verdicts and the period that gave each.
+fn present_state_of(
+  periods: [Map<Pair, Evidence>],
+  cell: Pair,
+  thresholds: Thresholds,
+  enough: Int,
+) -> PresentState {
+  var verdicts = List<State>(), latest_period = 0
+  for period, counts in periods {
+    evidence = counts.get(cell) else continue
+    verdict = state_of(evidence, thresholds)
+    was_wall = verdicts.last() is some(:blocked | :disputed)
+    is_doubted = verdict is :open and was_wall and evidence.passes < enough
+    verdicts.push(if is_doubted { :disputed } else { verdict })
+    latest_period = period
+  }
+
+  latest = verdicts.last() else return :unseen
+  is_recent = latest_period == periods.size - 1
+  before = verdicts.get(verdicts.size - 2)
+  if latest is :open and not is_recent { return :unchecked }
+  if is_recent and latest is :blocked and before == :open { return :fallen }
+  if is_recent and latest is :open and before == :blocked { return :cleared }
+  PresentState.from_name(latest.name) else panic("each verdict can be shown")
+}
+
+type Enough = Int where 0 <= it <= 4
+
+test "after any changes, the present view follows from the scans and breaks that are left" (
+  steps: TimedSteps,
+  thresholds: Thresholds,
+  enough: Enough,
+  seed: u32,
+) {
+  (map, history) = after_steps(steps, seed)
+  periods = history.periods()
+  for y in reverse -42..42 {
+    for x in -42..42 {
+      expected = present_state_of(periods, (x, y), thresholds, enough)
+      expect map.present_state(Cell { x: i32(x), y: i32(y) }, thresholds, enough) == expected
     }
   }
 }
