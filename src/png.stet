@@ -1,11 +1,14 @@
-// Writes a PNG file with a palette of up to four colors. Its pixels take two bits each, and aren't
-// compressed any further.
+// Writes a PNG file with a palette of up to 16 colors. Its pixels take two bits each, or four if
+// there are more than four colors, and aren't compressed any further.
 import crc
 
 // PNG's own limit on each side of an image.
 pub type Side = Int where 1 <= it < 1 << 31
 
-pub type PaletteIndex = Int where 0 <= it < 4
+pub type PaletteIndex = Int where 0 <= it < 16
+
+// The bits in a pixel.
+type Depth = Int where it == 2 or it == 4
 
 const max_block_size = 65_535
 const adler_modulus = 65_521
@@ -16,39 +19,51 @@ pub fn encode<Pixel>(
   height: Side,
   palette: [u32],
   pixels: [Pixel],
-  color_of: fn(Pixel) -> PaletteIndex,
+  color_of: pure fn(Pixel) -> PaletteIndex,
 ) -> List<u8> {
-  require palette.size <= 4, pixels.size == width * height
+  require palette.size <= 16, pixels.size == width * height
+  proved require every pixel in pixels { color_of(pixel) < palette.size }
 
+  depth: Depth = if palette.size <= 4 { 2 } else { 4 }
   var header = List<u8>()
   header.put_be32(u32(width))
   header.put_be32(u32(height))
-  header.extend([2, 3, 0, 0, 0])  // Two bits for each pixel, a palette, and no interlacing.
+  header.extend([u8(depth), 3, 0, 0, 0])  // It has a palette, and no interlacing.
 
   var file: List<u8> = [0x89, 'P', 'N', 'G', '\r', '\n', 0x1a, '\n']
   put_chunk(edit file, "IHDR", header)
   put_chunk(edit file, "PLTE", palette.flat_map(color => copy color.be_bytes()[1..]))
-  stream = zlib_stored(scanlines(width, height, pixels, color_of))
+
+  // Packing is four times as fast when its depth is a constant.
+  stream = zlib_stored(match depth {
+    2 => scanlines(width, height, 2, pixels, color_of)
+    else => scanlines(width, height, 4, pixels, color_of)
+  })
+
   for piece in stream.chunks(1 << 20) { put_chunk(edit file, "IDAT", piece) }
   put_chunk(edit file, "IEND", [])
   file
 }
 
 // Each line starts with a 0, which says that it isn't filtered.
-fn scanlines<Pixel>(
+inline fn scanlines<Pixel>(
   width: Side,
   height: Side,
+  depth: Depth,
   pixels: [Pixel],
-  color_of: fn(Pixel) -> PaletteIndex,
+  color_of: pure fn(Pixel) -> PaletteIndex,
 ) -> List<u8> {
   require pixels.size == width * height
+  proved require every pixel in pixels { color_of(pixel) < 1 << depth }
 
-  line_size = 1 + width.ceil_div(4)
+  per_byte = 8 / depth
+  line_size = 1 + width.ceil_div(per_byte)
   var lines = List.filled(line_size * height, u8(0))
   for row in 0..height {
     for column in 0..width {
       color = color_of(pixels[row * width + column])
-      lines[row * line_size + 1 + column / 4] |= u8(color << (6 - 2 * (column % 4)))
+      shift = 8 - depth - depth * (column % per_byte)
+      lines[row * line_size + 1 + column / per_byte] |= u8(color << shift)
     }
   }
 

@@ -72,3 +72,19 @@ test "pixels read back, however much of a line's last byte they fill" {
 test "a file of over 1 MiB reads back from its several chunks" {
   expect expect_round_trip(2051, 2050) == 2
 }
+
+test "with more than four colors, each pixel takes half a byte" {
+  (width, colors): (Side, Size) = (each(1..6), each(5, 7, 16))
+  pixels: List<PaletteIndex> = List.filled_by(width * 4, i => (3 * i + 1) % colors)
+  file = encode(width, 4, List.filled_by(colors, i => u32(i)), pixels, pixel => pixel)
+  expect chunks_in(file, "IHDR")[0][8..] == [4, 3, 0, 0, 0]
+  expect chunks_in(file, "PLTE")[0].size == 3 * colors
+
+  lines = unpack(chunks_in(file, "IDAT")[0])
+  line_size = 1 + (width + 1) / 2
+  expect lines.size == line_size * 4
+  for row, line in lines.chunks(line_size) {
+    halves = line[1..].flat_map(byte => [Int(byte >> 4), Int(byte & 15)].list())
+    expect line[0] == 0 and halves[..width] == pixels[row * width..(row + 1) * width]
+  }
+}
