@@ -29,7 +29,8 @@ pub type PresentState = present.PresentState
 pub type Percent = states.Percent
 pub type Thresholds = states.Thresholds
 pub type Area = picture.Area
-pub type Picture = picture.Picture
+pub type Picture = picture.Picture<State>
+pub type PresentPicture = picture.Picture<PresentState>
 pub type TooLarge = picture.TooLarge
 
 // A reading for a beam that never came back. So is any reading that isn't between 0 and max_range,
@@ -459,7 +460,22 @@ pub fn FloorMap.picture(
     }
   }
 
+  picture.paint(@tiles, area else @default_area(), thresholds, max_cells)
+}
+
+// Shows the `present_state` of each cell. Its area and `max_cells` work as they do for `picture`.
+pub fn FloorMap.present_picture(
+  self,
+  area: Area? = none,
+  thresholds: Thresholds = Thresholds {},
+  max_cells: Size = 1 << 30,
+  enough_passes: Size = 3,
+) -> PresentPicture fails TooLarge {
+  settings = Settings { thresholds, enough_passes }
+  picture.paint_present(@periods, @tiles, area else @default_area(), settings, max_cells)
+}
+
+fn FloorMap.default_area(self) -> Area {
   origin = Cell { x: 0, y: 0 }
-  shown = area else @bounds() else Area { low: origin, high: origin }
-  picture.paint(@tiles, shown, thresholds, max_cells)
+  @bounds() else Area { low: origin, high: origin }
 }

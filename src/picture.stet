@@ -1,10 +1,12 @@
 // Shows the state of each cell in a rectangle of the map.
-import ./grid { Cell, Offset, TileKey, offset_in_tile, tile_side }
-import ./png
+import ./grid { Cell, Offset, TileKey, is_marked, offset_in_tile, tile_side }
+import ./periods { Periods }
+import ./png { PaletteIndex }
+import ./present { PresentState, Settings }
 import ./states { State, Thresholds, judge }
 import ./tiles { Evidence, Tile, Tiles }
 
-part proofs/picture
+part present_picture, proofs/picture
 
 // A rectangle of cells, which includes both its lower left corner and its upper right.
 pub data Area { low: Cell, high: Cell } where low.x <= high.x and low.y <= high.y
@@ -19,8 +21,21 @@ pub fn Area.has(self, cell: Cell) -> Bool {
   @low.x <= cell.x <= @high.x and @low.y <= cell.y <= @high.y
 }
 
+// What a picture needs of the states that it shows.
+pub trait Drawn: Plain + Copy + Equal {
+  character(self) -> Char uses nothing
+  palette() -> List<u32> uses nothing
+  palette_index(self) -> PaletteIndex uses nothing
+}
+
+pub State is Drawn {
+  fn character(self) -> Char { @symbol }
+  fn palette() -> List<u32> { State.all.map(state => state.color) }
+  fn palette_index(self) -> PaletteIndex { Int(self) }
+}
+
 // `states` is in the order of an image: the top row first, and each row from left to right.
-pub type Picture { pub readonly area: Area, pub readonly states: List<State> }
+pub type Picture<S: Drawn> { pub readonly area: Area, pub readonly states: List<S> }
   claim @states.size == @area.width() * @area.height()
 
 pub data TooLarge { area: Area, max_cells: Size }
@@ -32,7 +47,7 @@ TooLarge is Shown {
 }
 
 // Returns none for a cell that's outside the picture.
-pub fn Picture.at(self, cell: Cell) -> State? {
+pub fn Picture.at(self, cell: Cell) -> S? {
   claim never panics
   claim (result is not none) == @area.has(cell)
   claim if @area.has(cell) {
@@ -49,7 +64,7 @@ pub fn Picture.to_text(self) -> Text {
 
   var text = ""
   for row in @states.chunks(@area.width()) {
-    for state in row { text.push_char(state.symbol) }
+    for state in row { text.push_char(state.character()) }
     text.push('\n')
   }
 
@@ -62,8 +77,7 @@ pub fn Picture.to_png(self) -> List<u8> {
   claim terminates
   claim never panics
 
-  palette = State.all.map(state => state.color)
-  png.encode(@area.width(), @area.height(), palette, @states, state => Int(state))
+  png.encode(@area.width(), @area.height(), S.palette(), @states, state => state.palette_index())
 }
 
 fn position(area: Area, cell: Cell) -> Int {
@@ -160,7 +174,7 @@ fn around(a: Area, b: Area) -> Area {
   }
 }
 
-pub fn paint(tiles: Tiles, area: Area, thresholds: Thresholds, max_cells: Size) -> Picture
+pub fn paint(tiles: Tiles, area: Area, thresholds: Thresholds, max_cells: Size) -> Picture<State>
     fails TooLarge {
   claim fails == (area.width() * area.height() > max_cells)
   claim if succeeds { result.area == area }
@@ -170,9 +184,7 @@ pub fn paint(tiles: Tiles, area: Area, thresholds: Thresholds, max_cells: Size) 
     }
   }
 
-  if area.width() > max_cells / area.height() { fail TooLarge { area, max_cells } }
-
-  var cells = List.filled(area.width() * area.height(), State.unseen)
+  var cells = List.filled(cell_count(area, max_cells), State.unseen)
   for key, tile in tiles.by_key {
     invariant every cell: Cell {
       is_done = tiles.by_key.has(grid.tile_of(cell)) and not _rest.has(grid.tile_of(cell))
@@ -190,6 +202,14 @@ pub fn paint(tiles: Tiles, area: Area, thresholds: Thresholds, max_cells: Size) 
   }
 
   Picture { area, states: cells }
+}
+
+fn cell_count(area: Area, max_cells: Size) -> Size fails TooLarge {
+  claim fails == (area.width() * area.height() > max_cells)
+  claim if succeeds { result == area.width() * area.height() }
+
+  if area.width() > max_cells / area.height() { fail TooLarge { area, max_cells } }
+  area.width() * area.height()
 }
 
 simd fn paint_tile(
@@ -242,7 +262,7 @@ simd fn paint_tile(
 }
 
 // Copies states to a cell and those to its right.
-inline fn put_run(edit cells: [State], area: Area, first: Cell, run: [State]) {
+inline fn put_run<S: Drawn>(edit cells: [S], area: Area, first: Cell, run: [S]) {
   proved require cells.size == area.width() * area.height()
   proved require area.has(first) and 0 < run.size <= area.high.x - first.x + 1
   claim every cell: Cell {

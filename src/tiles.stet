@@ -1,7 +1,7 @@
 // The evidence for every cell, kept only for tiles that have some.
 import ./counters { Counters, max_count }
 import ./footprint { Mark, Patch, times_put }
-import ./grid { Cell, Offset, TileKey, cell_in, first_column, first_row, offset_in_tile }
+import ./grid { Bitmap, Cell, Offset, TileKey, cell_in, first_column, first_row, offset_in_tile }
 
 // How many scans found a wall in a cell, and how many saw through it.
 pub data Evidence { hits: Size, passes: Size }
@@ -42,6 +42,12 @@ pub fn Tiles.evidence(self, cell: Cell) -> Evidence {
 
   tile = @by_key.get(grid.tile_of(cell)) else return Evidence { hits: 0, passes: 0 }
   tile.evidence(offset_in_tile(cell.x), offset_in_tile(cell.y))
+}
+
+// Marks the cells of a tile that have hits, and those that have passes.
+pub fn Tiles.seen_in(self, key: TileKey) -> (Bitmap, Bitmap) {
+  tile = @by_key.get(key) else return (grid.blank, grid.blank)
+  (tile.hits.above_zero(), tile.passes.above_zero())
 }
 
 pub fn Tiles.add(edit self, patches: [Patch]) {

@@ -276,10 +276,18 @@ test "after any changes, the present view follows from the scans and breaks that
 ) {
   (map, history) = after_steps(steps, seed)
   periods = history.periods()
-  for y in reverse -42..42 {
-    for x in -42..42 {
+  var rng = random.new(seed)
+  part = area_around(List.filled_by(2, _ => (rng.between(-70, 70), rng.between(-70, 70))))
+  pictures = [none, part].map(area => map.present_picture(area, thresholds, enough_passes: enough))
+  expect pictures[0].area == map.picture().area and pictures[1].area == part
+  for y in -70..=70 {
+    for x in -70..=70 {
+      cell = Cell { x: i32(x), y: i32(y) }
       expected = present_state_of(periods, (x, y), thresholds, enough)
-      expect map.present_state(Cell { x: i32(x), y: i32(y) }, thresholds, enough) == expected
+      expect map.present_state(cell, thresholds, enough) == expected
+      for picture in pictures {
+        expect picture.at(cell) == if picture.area.has(cell) { some(expected) } else { none }
+      }
     }
   }
 }

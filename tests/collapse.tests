@@ -1,0 +1,137 @@
+import rubblemap {
+  Area, Cell, Evidence, FloorMap, Pose, PresentState, ScanId, State, Thresholds, TooLarge,
+  no_return,
+}
+import ./helpers { one_reading, quarter_turns, start }
+
+const corridor = Area { low: Cell { x: 0, y: 0 }, high: Cell { x: 6, y: 0 } }
+const lenient = Thresholds { open_up_to: 5, blocked_from: 60 }
+
+fn now(map: FloorMap) -> Text { map.present_picture(corridor).to_text() }
+
+fn add_scans(edit map: FloorMap, count: Size, range: F32, time: Int) {
+  for _ in 0..count { _ = map.add(start, one_reading(range, time)) }
+}
+
+// Thirty scans saw a clear corridor, and then one saw a slab. Returns that scan's id too.
+fn collapse(is_in_order: Bool) -> (FloorMap, ScanId) {
+  var map = FloorMap.new(0.5)
+  if is_in_order { add_scans(edit map, 30, 3.0, 10) } else { map.mark_break(20) }
+  id = map.add(start, one_reading(1.0, 20))
+  if not is_in_order { add_scans(edit map, 30, 3.0, 10) }
+  expect_outvoted(map)
+  if is_in_order { map.mark_break(20) }
+  (map, id)
+}
+
+fn expect_outvoted(map: FloorMap) {
+  expect map.picture(corridor).to_text() == "..?...#\n"
+  expect map.picture(corridor, lenient).to_text() == "......#\n"
+}
+
+test "with no breaks, the present picture shows what the other does" {
+  var map = FloorMap.new(0.5)
+  _ = map.add(start, quarter_turns([3.0]))
+  add_scans(edit map, 1, 1.0, 5)
+  expect now(map) == "..#...#\n" and map.picture(corridor).to_text() == "..#...#\n"
+}
+
+test "after a break, old scans don't outvote a slab, whichever came first" {
+  (map, _) = collapse(each(true, false))
+  expect_outvoted(map)
+  expect now(map) == "..X,,,#\n"
+  expect map.present_picture(corridor, lenient).to_text() == "..X,,,#\n"
+  expect map.evidence_in_period(Cell { x: 2, y: 0 }, 19) == Evidence { hits: 0, passes: 30 }
+  expect map.evidence_in_period(Cell { x: 2, y: 0 }, 20) == Evidence { hits: 1, passes: 0 }
+}
+
+test "the picture follows the breaks as they're marked and removed" {
+  var map = collapse(each(true, false)).0
+  expect map.mark_break(20) fails :already_marked(20)
+  expect map.remove_break(7) fails :not_marked(7)
+  expect now(map) == "..X,,,#\n"
+  map.mark_break(21)
+  expect now(map) == ",,#,,,#\n"
+  map.remove_break(20)
+  expect now(map) == ",,?,,,#\n"
+  map.remove_break(21)
+  expect now(map) == "..?...#\n" and map.breaks().is_empty()
+}
+
+test "the slab moves with its scan, and goes when that's withdrawn" {
+  (collapsed, id) = collapse(each(true, false))
+  var map = take collapsed
+  map.correct(id, Pose { ..start, x: 0.75 })
+  expect now(map) == ",..X,,#\n"
+  expect map.withdraw(id).fan.time == 20
+  expect map.breaks() == [20] and now(map) == ",,,,,,#\n"
+}
+
+test "it takes enough passes to clear a wall" {
+  var map = FloorMap.new(0.5)
+  add_scans(edit map, 1, 1.0, -5)
+  map.mark_break(0)
+  for expected in ["..?...#\n", "..?...#\n", "..o...#\n"] {
+    _ = map.add(start, quarter_turns([3.0]))
+    expect now(map) == expected
+    expect map.present_picture(corridor, enough_passes: 1).to_text() == "..o...#\n"
+  }
+
+  expect map.picture(corridor).to_text() == "..?...#\n"
+}
+
+test "passes aren't added up across periods, and a copy has breaks of its own" {
+  var map = FloorMap.new(0.5)
+  add_scans(edit map, 1, 1.0, 0)
+  add_scans(edit map, 2, 3.0, 10)
+  add_scans(edit map, 2, 3.0, 20)
+  map.mark_break(20)
+  map.mark_break(10)
+  expect map.breaks() == [10, 20] and now(map) == "..?...#\n"
+
+  var twin = copy map
+  twin.remove_break(20)
+  add_scans(edit map, 1, 3.0, 20)
+  expect now(twin) == "..o...#\n" and now(map) == "......#\n"
+}
+
+test "a scan with no returns checks nothing" {
+  var map = FloorMap.new(0.5)
+  map.mark_break(10)
+  map.mark_break(20)
+  add_scans(edit map, 1, 3.0, 0)
+  add_scans(edit map, 1, no_return, 15)
+  expect now(map) == ",,,,,,#\n"
+  add_scans(edit map, 1, 1.0, 25)
+  expect now(map) == "..X,,,#\n"
+  map.mark_break(30)
+  add_scans(edit map, 1, no_return, 35)
+  expect now(map) == ",,#,,,#\n"
+}
+
+test "the present picture has the other's default area and limit" {
+  var map = FloorMap.new(0.5)
+  map.mark_break(10)
+  expect map.present_picture().to_text() == " \n"
+  expect map.present_picture().at(Cell { x: 0, y: 0 }) == :unseen
+
+  add_scans(edit map, 1, 3.0, 10)
+  expect map.present_picture().to_text() == "......#\n"
+  expect map.present_picture(max_cells: 7).area == corridor
+  expect map.present_picture(max_cells: 6) fails TooLarge { area, max_cells: 6 }
+    and area == corridor
+  expect map.picture(max_cells: 6) fails TooLarge { area, max_cells: 6 } and area == corridor
+}
+
+test "the four old colors stay, and no two colors are close" {
+  for state in State.all {
+    expect PresentState.from_name(state.name)?.color == state.color
+  }
+
+  for i, a in PresentState.all {
+    for b in PresentState.all[..i] {
+      gaps = [0, 8, 16].map(shift => Int((a.color >> shift) & 255) - Int((b.color >> shift) & 255))
+      expect gaps.sum(gap => gap * gap) > 120 * 120
+    }
+  }
+}
