@@ -2,13 +2,13 @@
 import math { tau }
 import rubblemap { Cell, Evidence, Fan, FloorMap, Pose }
 
-const start = Pose { x: 0.025, y: 0.025, heading: 0.0 }
+pub const start = Pose { x: 0.025, y: 0.025, heading: 0.0 }
 
-fn check(is_right: Bool, what: Str) {
+pub fn check(is_right: Bool, what: Str) {
   if not is_right { panic("expected that {what}") }
 }
 
-fn circle(beams: Size, range: F32) -> Fan {
+pub fn circle(beams: Size, range: F32) -> Fan {
   Fan {
     first_angle: 0.0,
     angle_step: tau / F64(beams),
@@ -40,10 +40,14 @@ fn beams_of_100_kilometers() {
 
 // Each lap of beams is 32 cells shorter than the last, so the tiles in reach get hits as well as
 // passes. That takes the most memory that the default max_beam_cells allows.
+pub fn worst_fan() -> Fan {
+  ranges = List.filled_by(2048 * 256, beam => F32(4096 - 16 * (beam / 2048)))
+  Fan { ..circle(2048, 1.0), ranges }
+}
+
 fn the_worst_default_scan() {
   var map = FloorMap.new(0.5)
-  ranges = List.filled_by(2048 * 256, beam => F32(4096 - 16 * (beam / 2048)))
-  id = map.add(start, Fan { ..circle(2048, 1.0), ranges })
+  id = map.add(start, worst_fan())
   check(map.state(Cell { x: 8192, y: 0 }) is :blocked, "it reaches the limit")
   check(51_000 < map.tile_count() < 52_000, "it fills a circle with a radius of 128 tiles")
   map.correct(id, Pose { ..start, x: 100_000.0 })
