@@ -9,6 +9,10 @@ data Wall { from: Spot, to: Spot }
 
 const max_range: F32 = 12.0
 
+// An aftershock sends this heap through the floor, and drops this slab across the corridor.
+const loose_heap: List<Spot> = [(3.8, 0.8), (4.8, 1.1), (4.6, 2.0), (3.9, 1.7), (3.8, 0.8)]
+const loose_slab: List<Spot> = [(6.7, 4.0), (7.2, 6.0), (7.5, 6.0), (7.0, 4.0)]
+
 // Each outline is a chain of walls. The gaps between them are doors and breaches.
 const outlines: List<List<Spot>> = [
   // The outer wall, which is breached at the top right. Beams that leave there never come back.
@@ -26,7 +30,7 @@ const outlines: List<List<Spot>> = [
   // A fallen slab, and heaps of rubble.
   [(0.6, 7.2), (2.9, 9.1), (2.6, 9.5), (0.3, 7.6), (0.6, 7.2)],
   [(6.0, 8.2), (6.7, 7.9), (7.1, 8.6), (6.5, 9.2), (6.0, 8.2)],
-  [(3.8, 0.8), (4.8, 1.1), (4.6, 2.0), (3.9, 1.7), (3.8, 0.8)],
+  loose_heap,
   [(9.4, 0.0), (9.9, 1.3), (10.8, 1.6), (11.5, 2.6)],
   [(9.2, 4.0), (9.6, 4.5), (10.3, 4.4), (10.6, 4.0)],
   [(9.3, 8.1), (10.1, 7.8), (10.4, 8.5), (9.7, 8.9), (9.3, 8.1)],
@@ -65,8 +69,10 @@ pub fn route(spacing: F64) -> List<Pose> {
 }
 
 // Sweeps three quarters of a circle. Readings are off by a few millimeters, and some are lost.
-pub fn sweep(pose: Pose, beams: Size, edit rng: random.Rng) -> Fan {
-  walls = outlines.flat_map(spots => List.filled_by(spots.size - 1, i => Wall {
+pub fn sweep(pose: Pose, beams: Size, edit rng: random.Rng, has_shaken: Bool = false) -> Fan {
+  standing =
+    outlines.map(spots => if has_shaken and spots == loose_heap { loose_slab } else { spots })
+  walls = standing.flat_map(spots => List.filled_by(spots.size - 1, i => Wall {
     from: spots[i],
     to: spots[i + 1],
   }))

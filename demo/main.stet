@@ -1,9 +1,13 @@
 // A robot crawls through a damaged building. For part of the way a track slips on rubble, and it's
 // wrong about its heading. This saves the map before and after those poses are corrected.
+//
+// Then an aftershock drops a slab across the corridor, and the robot goes back in as far as that.
 import io
 import random
-import rubblemap { FloorMap, Picture, Pose, ScanId, State }
+import rubblemap { Fan, FloorMap, Picture, Pose, PresentPicture, PresentState, ScanId, State }
 import ./building
+
+const aftershock = 1000
 
 fn main() {
   var map = FloorMap.new(0.04), rng = random.new(7)
@@ -26,10 +30,27 @@ fn main() {
 
   for (id, true_pose) in misplaced { map.correct(id, true_pose) }
   save(map.picture(), "after.png")
+
+  map.mark_break(aftershock)
+  for index, pose in building.route(0.25) {
+    if pose.x > 6.0 { break }
+    fan = building.sweep(pose, 541, edit rng, has_shaken: true)
+    _ = map.add(pose, Fan { ..fan, time: aftershock + index })
+  }
+
+  save(map.picture(), "outvoted.png")
+  save_present(map.present_picture(), "present.png")
 }
 
 fn save(picture: Picture, file: Path) {
   io.save(file, picture.to_png())
   counts = State.all.map(state => "{picture.states.count(each => each == state)} {state.name}")
+  Console.print("{file}: {counts.join(", ")}")
+}
+
+fn save_present(picture: PresentPicture, file: Path) {
+  io.save(file, picture.to_png())
+  counts =
+    PresentState.all.map(state => "{picture.states.count(each => each == state)} {state.name}")
   Console.print("{file}: {counts.join(", ")}")
 }
