@@ -29,8 +29,8 @@ pub type PresentState = present.PresentState
 pub type Percent = states.Percent
 pub type Thresholds = states.Thresholds
 pub type Area = picture.Area
-pub type Picture = picture.Picture<State>
-pub type PresentPicture = picture.Picture<PresentState>
+pub type Picture = picture.Picture
+pub type PresentPicture = picture.PresentPicture
 pub type TooLarge = picture.TooLarge
 
 // A reading for a beam that never came back. So is any reading that isn't between 0 and max_range,

@@ -1,7 +1,7 @@
 // Shows the state of each cell in a rectangle of the map.
 import ./grid { Cell, Offset, TileKey, is_marked, offset_in_tile, tile_side }
 import ./periods { Periods }
-import ./png { PaletteIndex }
+import ./png
 import ./present { PresentState, Settings }
 import ./states { State, Thresholds, judge }
 import ./tiles { Evidence, Tile, Tiles }
@@ -21,21 +21,8 @@ pub fn Area.has(self, cell: Cell) -> Bool {
   @low.x <= cell.x <= @high.x and @low.y <= cell.y <= @high.y
 }
 
-// What a picture needs of the states that it shows.
-pub trait Drawn: Plain + Copy + Equal {
-  character(self) -> Char uses nothing
-  palette() -> List<u32> uses nothing
-  palette_index(self) -> PaletteIndex uses nothing
-}
-
-pub State is Drawn {
-  fn character(self) -> Char { @symbol }
-  fn palette() -> List<u32> { State.all.map(state => state.color) }
-  fn palette_index(self) -> PaletteIndex { Int(self) }
-}
-
 // `states` is in the order of an image: the top row first, and each row from left to right.
-pub type Picture<S: Drawn> { pub readonly area: Area, pub readonly states: List<S> }
+pub type Picture { pub readonly area: Area, pub readonly states: List<State> }
   claim @states.size == @area.width() * @area.height()
 
 pub data TooLarge { area: Area, max_cells: Size }
@@ -47,7 +34,7 @@ TooLarge is Shown {
 }
 
 // Returns none for a cell that's outside the picture.
-pub fn Picture.at(self, cell: Cell) -> S? {
+pub fn Picture.at(self, cell: Cell) -> State? {
   claim never panics
   claim (result is not none) == @area.has(cell)
   claim if @area.has(cell) {
@@ -62,9 +49,13 @@ pub fn Picture.to_text(self) -> Text {
   claim terminates
   claim never panics
 
+  text_of(@states, @area, state => state.symbol)
+}
+
+fn text_of<S>(states: [S], area: Area, symbol_of: fn(S) -> Char) -> Text {
   var text = ""
-  for row in @states.chunks(@area.width()) {
-    for state in row { text.push_char(state.character()) }
+  for row in states.chunks(area.width()) {
+    for state in row { text.push_char(symbol_of(state)) }
     text.push('\n')
   }
 
@@ -77,7 +68,8 @@ pub fn Picture.to_png(self) -> List<u8> {
   claim terminates
   claim never panics
 
-  png.encode(@area.width(), @area.height(), S.palette(), @states, state => state.palette_index())
+  palette = State.all.map(state => state.color)
+  png.encode(@area.width(), @area.height(), palette, @states, state => Int(state))
 }
 
 fn position(area: Area, cell: Cell) -> Int {
@@ -174,7 +166,7 @@ fn around(a: Area, b: Area) -> Area {
   }
 }
 
-pub fn paint(tiles: Tiles, area: Area, thresholds: Thresholds, max_cells: Size) -> Picture<State>
+pub fn paint(tiles: Tiles, area: Area, thresholds: Thresholds, max_cells: Size) -> Picture
     fails TooLarge {
   claim fails == (area.width() * area.height() > max_cells)
   claim if succeeds { result.area == area }
@@ -262,7 +254,7 @@ simd fn paint_tile(
 }
 
 // Copies states to a cell and those to its right.
-inline fn put_run<S: Drawn>(edit cells: [S], area: Area, first: Cell, run: [S]) {
+inline fn put_run<S: Plain + Equal>(edit cells: [S], area: Area, first: Cell, run: [S]) {
   proved require cells.size == area.width() * area.height()
   proved require area.has(first) and 0 < run.size <= area.high.x - first.x + 1
   claim every cell: Cell {

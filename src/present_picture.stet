@@ -1,10 +1,35 @@
 // Paints the present view.
 part of picture
 
-pub PresentState is Drawn {
-  fn character(self) -> Char { @symbol }
-  fn palette() -> List<u32> { PresentState.all.map(state => state.color) }
-  fn palette_index(self) -> PaletteIndex { Int(self) }
+// This is laid out and read as a Picture is. One generic type could serve for both, but its claims
+// would then be proved for a sample type, and couldn't show that `at` stays in range.
+pub type PresentPicture { pub readonly area: Area, pub readonly states: List<PresentState> }
+  claim @states.size == @area.width() * @area.height()
+
+pub fn PresentPicture.at(self, cell: Cell) -> PresentState? {
+  claim never panics
+  claim (result is not none) == @area.has(cell)
+  claim if @area.has(cell) {
+    result == @states[(@area.high.y - cell.y) * @area.width() + (cell.x - @area.low.x)]
+  }
+
+  if @area.has(cell) { @states[position(@area, cell)] } else { none }
+}
+
+pub fn PresentPicture.to_text(self) -> Text {
+  claim terminates
+  claim never panics
+
+  text_of(@states, @area, state => state.symbol)
+}
+
+pub fn PresentPicture.to_png(self) -> List<u8> {
+  require @area.width() < 1 << 31, @area.height() < 1 << 31  // PNG allows no more.
+  claim terminates
+  claim never panics
+
+  palette = PresentState.all.map(state => state.color)
+  png.encode(@area.width(), @area.height(), palette, @states, state => Int(state))
 }
 
 pub fn paint_present(
@@ -13,13 +38,13 @@ pub fn paint_present(
   area: Area,
   settings: Settings,
   max_cells: Size,
-) -> Picture<PresentState> fails TooLarge {
+) -> PresentPicture fails TooLarge {
   var cells = List.filled(cell_count(area, max_cells), PresentState.unseen)
   for key, _ in whole.by_key {
     paint_present_tile(edit cells, area, key, periods, whole, settings)
   }
 
-  Picture { area, states: cells }
+  PresentPicture { area, states: cells }
 }
 
 // Only a cell with both kinds of evidence needs its periods read, and most are far from any wall.
