@@ -19,6 +19,8 @@ import ./src/sensor { aim, has_return_at, is_drawable }
 import ./src/states
 import ./src/tiles { Tiles }
 
+part src/proofs/rubblemap
+
 pub type Pose = sensor.Pose
 pub type Fan = sensor.Fan
 pub type BadScan = sensor.BadScan
@@ -61,6 +63,11 @@ spec fn Scan.mark(self, cell_size: F64, cell: Cell) -> Mark? {
   if is_hit { :hit } else if is_passed { :pass } else { none }
 }
 
+// How many of the scans in a span leave this mark on a cell.
+spec fn times_marked(scans: [Scan], cell_size: F64, span: Span, mark: Mark, cell: Cell) -> Int {
+  scans.count(scan => span.has(scan.fan.time) and scan.mark(cell_size, cell) == mark)
+}
+
 pub type FloorMap {
   pub readonly cell_size: F64,
   pub readonly max_beam_cells: Size,
@@ -76,11 +83,17 @@ pub type FloorMap {
   claim every mark: Mark, cell: Cell {
     @tiles.count(mark, cell) == @scans.values().count(scan => scan.mark(@cell_size, cell) == mark)
   }
+  // The same goes for each period, whatever breaks it had before.
+  claim @periods.breaks.is_empty() or every period in 0..=@periods.last(), mark: Mark, cell: Cell {
+    @periods.stored(period, mark, cell)
+      == times_marked(@scans.values(), @cell_size, @periods.span(period), mark, cell)
+  }
   claim every _, scan in @scans { is_drawable(scan.pose, scan.fan, @cell_size) }
   claim every number, _ in @scans { number < @next_number }
   claim every pub method {
     @next_number >= old @next_number and identical(@cell_size, old @cell_size)
   }
+  claim every pub method except [mark_break, remove_break] { @breaks() == (old self).breaks() }
   claim every pub method {
     @name() == (old self).name() and @max_beam_cells == old @max_beam_cells
   }
@@ -133,6 +146,7 @@ pub fn FloorMap.new(cell_size: F64, name: Str = "", max_beam_cells: Size = 8192)
   }
 
   claim if succeeds { result.max_beam_cells == max_beam_cells }
+  claim if succeeds { result.breaks().is_empty() }
 
   if not (cell_size > 0.0 and cell_size.is_finite()) { fail BadCellSize {} }
   FloorMap {
@@ -230,6 +244,7 @@ pub fn FloorMap.withdraw(edit self, id: ScanId) -> Scan fails UnknownScan {
   scan = @scans.swap_remove(number) else fail UnknownScan { id }
   patches = patches_of_drawn(scan, @cell_size)
   @tiles.remove(patches)
+  prove @periods.span(@periods.holding(scan.fan.time)).has(scan.fan.time)
   @periods.remove(scan.fan.time, patches)
   scan
 }
@@ -268,6 +283,7 @@ pub fn FloorMap.correct(edit self, id: ScanId, pose: Pose) fails UnknownScan | B
 
   removed = patches_of_drawn(scan, @cell_size)
   @tiles.remove(removed)
+  prove @periods.span(@periods.holding(scan.fan.time)).has(scan.fan.time)
   @periods.remove(scan.fan.time, removed)
   scan.pose = pose
 }
@@ -276,11 +292,27 @@ pub fn FloorMap.correct(edit self, id: ScanId, pose: Pose) fails UnknownScan | B
 //
 // Of the two periods that this makes, the one with fewer scans is drawn again.
 pub fn FloorMap.mark_break(edit self, time: Int) fails BadBreak {
+  claim terminates
+  claim never panics
+  claim if (old self).breaks().has(time) { fails :already_marked(time) } else { succeeds }
+  claim if fails { identical(self, old self) }
+  claim every other: Int {
+    @breaks().has(other) == (other == time or (old self).breaks().has(other))
+  }
+
+  claim identical(self, FloorMap { ..old self, periods: @periods })
+
   if @breaks().has(time) { fail :already_marked(time) }
 
   period = @periods.holding(time)
   before = Span { ..@periods.span(period), until: time }
   after = Span { ..@periods.span(period), from: time }
+  proof spans_add_up(@scans.values(), @cell_size, before, after)
+  prove every mark: Mark, cell: Cell {
+    @periods.count(@tiles, period, mark, cell)
+      == times_marked(@scans.values(), @cell_size, @periods.span(period), mark, cell)
+  }
+
   var kept = @periods.take_tiles(@tiles, period), moved = Tiles()
   if scans_in(@scans, before) < scans_in(@scans, after) {
     move_scans(edit kept, edit moved, @scans, @cell_size, before)
@@ -293,6 +325,16 @@ pub fn FloorMap.mark_break(edit self, time: Int) fails BadBreak {
 
 // Joins the periods on each side of a break. The one with fewer scans is drawn again.
 pub fn FloorMap.remove_break(edit self, time: Int) fails BadBreak {
+  claim terminates
+  claim never panics
+  claim if (old self).breaks().has(time) { succeeds } else { fails :not_marked(time) }
+  claim if fails { identical(self, old self) }
+  claim every other: Int {
+    @breaks().has(other) == (other != time and (old self).breaks().has(other))
+  }
+
+  claim identical(self, FloorMap { ..old self, periods: @periods })
+
   period = @breaks().find(time) else fail :not_marked(time)
   if @breaks().size == 1 {
     @periods = Periods()
@@ -300,6 +342,7 @@ pub fn FloorMap.remove_break(edit self, time: Int) fails BadBreak {
   }
 
   (before, after) = (@periods.span(period), @periods.span(period + 1))
+  proof spans_add_up(@scans.values(), @cell_size, before, after)
   var earlier = @periods.take_tiles(@tiles, period)
   var later = @periods.take_tiles(@tiles, period + 1)
   if scans_in(@scans, before) < scans_in(@scans, after) {
@@ -312,7 +355,11 @@ pub fn FloorMap.remove_break(edit self, time: Int) fails BadBreak {
 }
 
 // The breaks' times, in rising order.
-pub fn FloorMap.breaks(self) -> [Int] { @periods.breaks }
+pub fn FloorMap.breaks(self) -> [Int] {
+  claim every i in 1..result.size { result[i - 1] < result[i] }
+
+  @periods.breaks
+}
 
 fn scans_in(scans: Map<Int, Scan>, span: Span) -> Int {
   scans.count((_, scan) => span.has(scan.fan.time))
@@ -326,7 +373,27 @@ fn move_scans(
   cell_size: F64,
   span: Span,
 ) {
-  for _, scan in scans {
+  proved require every _, scan in scans { is_drawable(scan.pose, scan.fan, cell_size) }
+  proved require every mark: Mark, cell: Cell {
+    moving = times_marked(scans.values(), cell_size, span, mark, cell)
+    source.count(mark, cell) >= moving and target.count(mark, cell) <= scans.size
+  }
+
+  claim every mark: Mark, cell: Cell {
+    moved = times_marked(scans.values(), cell_size, span, mark, cell)
+    source.count(mark, cell) == (old source).count(mark, cell) - moved
+      and target.count(mark, cell) == (old target).count(mark, cell) + moved
+  }
+
+  for done in 0..scans.size {
+    invariant every mark: Mark, cell: Cell {
+      moved = times_marked(scans.values()[..done], cell_size, span, mark, cell)
+      source.count(mark, cell) == (old source).count(mark, cell) - moved
+        and target.count(mark, cell) == (old target).count(mark, cell) + moved
+    }
+
+    scan = scans.value_at(done)
+    proof one_more_scan(scans.values(), cell_size, span, done)
     if not span.has(scan.fan.time) { continue }
     patches = patches_of_drawn(scan, cell_size)
     source.remove(patches)
@@ -375,9 +442,48 @@ pub fn FloorMap.evidence(self, cell: Cell) -> Evidence {
   @tiles.evidence(cell)
 }
 
+// Whether two times are on the same side of every break. A break's own time is after it.
+spec fn in_same_period(breaks: [Int], a: Int, b: Int) -> Bool {
+  every start in breaks { (a >= start) == (b >= start) }
+}
+
 // Returns a cell's counts in the period that holds a time.
 pub fn FloorMap.evidence_in_period(self, cell: Cell, time: Int) -> Evidence {
-  @periods.tiles(@tiles, @periods.holding(time)).evidence(cell)
+  claim never panics
+  claim result.hits == @scans.values().count(scan => {
+    in_same_period(@breaks(), scan.fan.time, time) and scan.mark(@cell_size, cell) == :hit
+  })
+
+  claim result.passes == @scans.values().count(scan => {
+    in_same_period(@breaks(), scan.fan.time, time) and scan.mark(@cell_size, cell) == :pass
+  })
+
+  period = @periods.holding(time)
+  prove every other: Int {
+    @periods.span(period).has(other) == in_same_period(@breaks(), other, time)
+  }
+
+  @periods.tiles(@tiles, period).evidence(cell)
+}
+
+// A cell's evidence in each period, oldest first.
+spec fn FloorMap.history(self, cell: Cell) -> [Evidence] { @periods.history(@tiles, cell) }
+
+// It's what `evidence_in_period` returns, and it adds up to exactly what `evidence` does.
+pub proof fn history_adds_up(map: FloorMap, cell: Cell) {
+  spec history = map.history(cell)
+
+  claim history.size == map.breaks().size + 1
+  claim every time: Int {
+    map.evidence_in_period(cell, time) == history[map.breaks().count(start => start <= time)]
+  } by {
+    holding_counts_breaks(map.periods, time)
+  }
+
+  claim history.sum(evidence => evidence.hits) == map.evidence(cell).hits
+  claim history.sum(evidence => evidence.passes) == map.evidence(cell).passes
+
+  periods_add_up(map, cell)
 }
 
 // Returns the cell that holds a position, or none if that's off the grid or isn't a number.

@@ -1,0 +1,67 @@
+// How the scans of a span add up.
+part of rubblemap
+
+proof fn one_more_scan(scans: [Scan], cell_size: F64, span: Span, done: Int) {
+  require 0 <= done < scans.size
+  claim every mark: Mark, cell: Cell {
+    times_marked(scans[..done + 1], cell_size, span, mark, cell)
+      == times_marked(scans[..done], cell_size, span, mark, cell)
+        + Int(span.has(scans[done].fan.time) and scans[done].mark(cell_size, cell) == mark)
+  }
+
+  claim every mark: Mark, cell: Cell {
+    times_marked(scans[..done + 1], cell_size, span, mark, cell)
+      <= times_marked(scans, cell_size, span, mark, cell)
+  }
+}
+
+proof fn spans_add_up(scans: [Scan], cell_size: F64, before: Span, after: Span) {
+  require before.until is some(time) and after.from == time
+  require before.until is some(time) and not (before.from is some(from) and from > time)
+  require after.from is some(time) and not (after.until is some(until) and until < time)
+  claim every mark: Mark, cell: Cell {
+    times_marked(scans, cell_size, before, mark, cell)
+        + times_marked(scans, cell_size, after, mark, cell)
+      == times_marked(scans, cell_size, Span { from: before.from, until: after.until }, mark, cell)
+  }
+}
+
+proof fn history_counts_scans(map: FloorMap, cell: Cell, period: Size) {
+  require period <= map.periods.last()
+
+  spec (scans, span) = (map.scans.values(), map.periods.span(period))
+  claim map.history(cell)[period].hits == times_marked(scans, map.cell_size, span, :hit, cell)
+  claim map.history(cell)[period].passes == times_marked(scans, map.cell_size, span, :pass, cell)
+}
+
+proof fn first_periods_add_up(map: FloorMap, cell: Cell, last: Size) {
+  require last <= map.periods.last()
+
+  spec (scans, span) = (map.scans.values(), Span { ..map.periods.span(last), from: none })
+  spec first = map.history(cell)[..last + 1]
+  claim first.sum(evidence => evidence.hits) == times_marked(scans, map.cell_size, span, :hit, cell)
+  claim first.sum(evidence => evidence.passes)
+    == times_marked(scans, map.cell_size, span, :pass, cell)
+
+  history_counts_scans(map, cell, last)
+  if last > 0 {
+    first_periods_add_up(map, cell, last - 1)
+    before = Span { ..map.periods.span(last - 1), from: none }
+    spans_add_up(scans, map.cell_size, before, map.periods.span(last))
+  }
+}
+
+proof fn periods_add_up(map: FloorMap, cell: Cell) {
+  claim map.periods.add_up_to(map.tiles, cell)
+
+  first_periods_add_up(map, cell, map.periods.last())
+}
+
+proof fn holding_counts_breaks(periods: Periods, time: Int) {
+  spec period = periods.holding(time)
+
+  claim period == periods.breaks.count(start => start <= time)
+
+  prove periods.breaks[..period].count(start => start <= time) == period
+  prove periods.breaks[period..].count(start => start <= time) == 0
+}
