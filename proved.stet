@@ -2,7 +2,9 @@
 // counts that a user sees, and not of the package's own account of what a scan marks.
 //
 // This file is only here for its proofs, and the package's users can't import it.
-import ./rubblemap { Cell, Fan, FloorMap, Pose, Scan, ScanId, State, no_return }
+import ./rubblemap {
+  Cell, Fan, FloorMap, Pose, PresentState, Scan, ScanId, State, Thresholds, no_return,
+}
 import ./src/grid { Point }
 import ./src/sensor { has_return_at }
 
@@ -159,4 +161,21 @@ pub fn show_by_default(map: FloorMap, cell: Cell) -> (State, State?) {
   claim if succeeds { (result.1 else State.unseen) == result.0 }
 
   (map.state(cell), map.picture().at(cell))
+}
+
+// With no settings given, a cell that's been hit since the last break is never open, and it takes
+// three passes to open one that was ever hit.
+pub fn show_present_by_default(map: FloorMap, cell: Cell) -> (PresentState, PresentState?) {
+  spec now = map.evidence_in_period(cell, Int.max_value())
+
+  claim if succeeds { result.0 == map.present_state(cell, Thresholds {}, 3) }
+  claim if succeeds and result.0 is :open | :cleared {
+    now.passes > 0
+      and now.hits == 0
+      and (map.evidence(cell).hits == 0 or map.evidence(cell).passes >= 3)
+  }
+
+  claim if succeeds { (result.1 else PresentState.unseen) == result.0 }
+
+  (map.present_state(cell), map.present_picture().at(cell))
 }

@@ -517,6 +517,10 @@ pub fn FloorMap.state(self, cell: Cell, thresholds: Thresholds = Thresholds {}) 
   states.judge(@evidence(cell), thresholds)
 }
 
+spec fn is_in_last_period(breaks: [Int], scan: Scan) -> Bool {
+  every start in breaks { scan.fan.time >= start }
+}
+
 // Returns what a cell is like now: whether it fell, was cleared or hasn't been checked since the
 // last break. To open a cell that was blocked or disputed takes `enough_passes` in one period.
 pub fn FloorMap.present_state(
@@ -525,7 +529,55 @@ pub fn FloorMap.present_state(
   thresholds: Thresholds = Thresholds {},
   enough_passes: Size = 3,
 ) -> PresentState {
+  spec hits_now = @scans.values().count(scan => {
+    is_in_last_period(@breaks(), scan) and scan.mark(@cell_size, cell) == :hit
+  })
+
+  spec passes_now = @scans.values().count(scan => {
+    is_in_last_period(@breaks(), scan) and scan.mark(@cell_size, cell) == :pass
+  })
+
+  claim terminates
+  claim never panics
+  claim result == present.shown_as(@history(cell), Settings { thresholds, enough_passes })
+
+  // Nobody is sent where no scan has seen through since the last break, or by default where one has
+  // found a wall since then.
+  claim if result is :open | :cleared {
+    passes_now > 0 and (thresholds.open_up_to > 0 or hits_now == 0)
+  }
+
+  // A stray beam doesn't take a wall away, however the breaks fall.
+  claim if result is :cleared { passes_now >= enough_passes }
+  claim if result is :open | :cleared | :unchecked and thresholds.open_up_to == 0 {
+    @evidence(cell).hits == 0 or @evidence(cell).passes >= enough_passes
+  }
+
+  // No change is reported unless scans on both sides of the last break disagree, and nothing that
+  // was seen is hidden.
+  claim if result is :fallen { hits_now > 0 and @evidence(cell).passes > passes_now }
+  claim if result is :cleared { @evidence(cell).hits > hits_now }
+  claim (result is :unseen) == (@state(cell) is :unseen)
+
+  proof periods_add_up(self, cell)
+  proof last_period_counts_scans(self, cell)
+  proof present.follows_totals(@history(cell), Settings { thresholds, enough_passes })
   present.state(@periods, @tiles, cell, Settings { thresholds, enough_passes })
+}
+
+// Two maps that hold the same scans and breaks show the same, however each came by them.
+pub proof fn order_is_ignored(a: FloorMap, b: FloorMap, thresholds: Thresholds, enough: Size) {
+  require identical(a.cell_size, b.cell_size) and is_permutation(a.scans.values(), b.scans.values())
+  require a.breaks() == b.breaks()
+  claim every cell: Cell {
+    a.present_state(cell, thresholds, enough) == b.present_state(cell, thresholds, enough)
+  } by {
+    same_scans_same_history(a, b, cell)
+  }
+
+  claim a.bounds() == b.bounds() by {
+    prove every mark: Mark, cell: Cell { a.tiles.count(mark, cell) == b.tiles.count(mark, cell) }
+  }
 }
 
 // Returns the smallest area that holds every cell that's been seen, or none if there are none.
@@ -577,6 +629,23 @@ pub fn FloorMap.present_picture(
   max_cells: Size = 1 << 30,
   enough_passes: Size = 3,
 ) -> PresentPicture fails TooLarge {
+  spec whole = area else @bounds() else Area { low: Cell { x: 0, y: 0 }, high: Cell { x: 0, y: 0 } }
+
+  claim terminates
+  claim never panics
+  claim fails == (whole.width() * whole.height() > max_cells)
+  claim if succeeds {
+    result.area == whole and every cell: Cell {
+      result.at(cell)
+        == if whole.has(cell) {
+          some(@present_state(cell, thresholds, enough_passes))
+        } else {
+          none
+        }
+    }
+  }
+
+  prove every cell: Cell { @periods.add_up_to(@tiles, cell) } by { periods_add_up(self, cell) }
   settings = Settings { thresholds, enough_passes }
   picture.paint_present(@periods, @tiles, area else @default_area(), settings, max_cells)
 }

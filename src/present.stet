@@ -4,6 +4,8 @@ import ./periods { Periods }
 import ./states { State, Thresholds, judge }
 import ./tiles { Evidence, Tiles }
 
+part proofs/present
+
 pub table PresentState | symbol: Char          | color: u32 {
   unseen               | State.unseen.symbol   | State.unseen.color
   open                 | State.open.symbol     | State.open.color
@@ -17,6 +19,34 @@ pub table PresentState | symbol: Char          | color: u32 {
 // How a period's counts become a verdict. After a verdict of blocked or disputed, it takes
 // `enough_passes` in one period to open a cell.
 pub data Settings { thresholds: Thresholds, enough_passes: Size }
+
+// A verdict for each period that saw a cell, oldest first.
+pub spec fn verdicts(history: [Evidence], settings: Settings) -> [State] {
+  claim every verdict in result { verdict is not :unseen }
+
+  evidence = history.last() else return []
+  before = verdicts(history[..history.size - 1], settings)
+  if evidence.hits + evidence.passes == 0 { return before }
+
+  own = judge(evidence, settings.thresholds)
+  was_wall = before.last() is some(:blocked | :disputed)
+  is_doubted = own is :open and was_wall and evidence.passes < settings.enough_passes
+  before + [if is_doubted { State.disputed } else { own }]
+}
+
+// The table in README.md, in which the first row that fits wins.
+pub spec fn shown_as(history: [Evidence], settings: Settings) -> PresentState {
+  opaque
+
+  all = verdicts(history, settings)
+  latest = all.last() else return :unseen
+  before = all.get(all.size - 2)
+  is_from_last_period = history.last() is some(evidence) and evidence.hits + evidence.passes > 0
+  if latest is :open and not is_from_last_period { return :unchecked }
+  if is_from_last_period and latest is :blocked and before == :open { return :fallen }
+  if is_from_last_period and latest is :open and before == :blocked { return :cleared }
+  if latest is :open { :open } else if latest is :blocked { :blocked } else { :disputed }
+}
 
 // Here and below, :unseen stands for no verdict.
 fn verdict(before: State, evidence: Evidence, settings: Settings) -> State {
@@ -39,11 +69,29 @@ table show(before: State, now: State) -> PresentState {
 }
 
 pub fn state(periods: Periods, whole: Tiles, cell: Cell, settings: Settings) -> PresentState {
+  spec history = periods.history(whole, cell)
+
+  claim terminates
+  claim never panics
+  claim result == shown_as(history, settings)
+
   var before = State.unseen
   for period in 0..periods.last() {
+    invariant before == (verdicts(history[..period], settings).last() else State.unseen)
+
+    prove history[..period + 1][..period] == history[..period]
     next = verdict(before, periods.tiles(whole, period).evidence(cell), settings)
     if next is not :unseen { before = next }
   }
 
   show(before, verdict(before, periods.tiles(whole, periods.last()).evidence(cell), settings))
+}
+
+// Only a cell with both kinds of evidence needs its periods read, and most are far from any wall.
+pub table state_if_plain(is_hit: Bool, is_passed: Bool, is_passed_now: Bool) -> PresentState? {
+  false | false | _     => :unseen
+  false | true  | false => :unchecked
+  false | true  | true  => :open
+  true  | false | _     => :blocked
+  true  | true  | _     => none
 }

@@ -32,6 +32,10 @@ pub fn PresentPicture.to_png(self) -> List<u8> {
   png.encode(@area.width(), @area.height(), palette, @states, state => Int(state))
 }
 
+spec fn shown_at(periods: Periods, whole: Tiles, cell: Cell, settings: Settings) -> PresentState {
+  present.shown_as(periods.history(whole, cell), settings)
+}
+
 pub fn paint_present(
   periods: Periods,
   whole: Tiles,
@@ -39,15 +43,37 @@ pub fn paint_present(
   settings: Settings,
   max_cells: Size,
 ) -> PresentPicture fails TooLarge {
+  proved require every cell: Cell { periods.add_up_to(whole, cell) }
+  claim fails == (area.width() * area.height() > max_cells)
+  claim if succeeds { result.area == area }
+  claim if succeeds {
+    every cell: Cell {
+      if area.has(cell) { result.at(cell) == shown_at(periods, whole, cell, settings) }
+    }
+  }
+
+  prove every cell: Cell {
+    whole.by_key.has(grid.tile_of(cell)) or shown_at(periods, whole, cell, settings) is :unseen
+  } by {
+    present.follows_totals(periods.history(whole, cell), settings)
+  }
+
   var cells = List.filled(cell_count(area, max_cells), PresentState.unseen)
   for key, _ in whole.by_key {
+    invariant every cell: Cell {
+      is_done = not _rest.has(grid.tile_of(cell))
+      if area.has(cell) {
+        cells[index_of(area, cell)]
+          == if is_done { shown_at(periods, whole, cell, settings) } else { :unseen }
+      }
+    }
+
     paint_present_tile(edit cells, area, key, periods, whole, settings)
   }
 
   PresentPicture { area, states: cells }
 }
 
-// Only a cell with both kinds of evidence needs its periods read, and most are far from any wall.
 fn paint_present_tile(
   edit cells: [PresentState],
   area: Area,
@@ -56,6 +82,19 @@ fn paint_present_tile(
   whole: Tiles,
   settings: Settings,
 ) {
+  proved require cells.size == area.width() * area.height()
+  proved require every cell: Cell { periods.add_up_to(whole, cell) }
+  claim every cell: Cell {
+    if area.has(cell) {
+      cells[index_of(area, cell)]
+        == if grid.tile_of(cell) == key {
+          shown_at(periods, whole, cell, settings)
+        } else {
+          (old cells)[index_of(area, cell)]
+        }
+    }
+  }
+
   (tile_left, tile_bottom) = (Int(key.x) * tile_side, Int(key.y) * tile_side)
   (left, right) = (max(tile_left, area.low.x), min(tile_left + tile_side - 1, area.high.x))
   (bottom, top) = (max(tile_bottom, area.low.y), min(tile_bottom + tile_side - 1, area.high.y))
@@ -64,22 +103,35 @@ fn paint_present_tile(
   (hit, passed) = whole.seen_in(key)
   (_, passed_now) = periods.tiles(whole, periods.last()).seen_in(key)
   for y in bottom..top + 1 {
+    invariant every cell: Cell {
+      if area.has(cell) {
+        cells[index_of(area, cell)]
+          == if grid.tile_of(cell) == key and cell.y < y {
+            shown_at(periods, whole, cell, settings)
+          } else {
+            (old cells)[index_of(area, cell)]
+          }
+      }
+    }
+
     row = offset_in_tile(y)
     var line = [PresentState.unseen; tile_side]
     for column in 0..tile_side {
-      is_passed = is_marked(passed, column, row)
-      line[column] = if not is_marked(hit, column, row) {
-        if is_marked(passed_now, column, row) {
-          :open
-        } else if is_passed {
-          :unchecked
-        } else {
-          :unseen
+      invariant every cell: Cell {
+        if cell.y == y and 0 <= cell.x - tile_left < column {
+          line[cell.x - tile_left] == shown_at(periods, whole, cell, settings)
         }
-      } else if is_passed {
-        present.state(periods, whole, Cell { x: i32(tile_left + column), y: i32(y) }, settings)
-      } else {
-        :blocked
+      }
+
+      here = Cell { x: i32(tile_left + column), y: i32(y) }
+      prove grid.tile_of(here) == key and offset_in_tile(here.x) == column
+      line[column] = present.state_if_plain(
+        is_marked(hit, column, row),
+        is_marked(passed, column, row),
+        is_marked(passed_now, column, row),
+      ) else present.state(periods, whole, here, settings)
+      prove line[column] == shown_at(periods, whole, here, settings) by {
+        present.follows_totals(periods.history(whole, here), settings)
       }
     }
 

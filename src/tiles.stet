@@ -46,6 +46,13 @@ pub fn Tiles.evidence(self, cell: Cell) -> Evidence {
 
 // Marks the cells of a tile that have hits, and those that have passes.
 pub fn Tiles.seen_in(self, key: TileKey) -> (Bitmap, Bitmap) {
+  claim every cell: Cell {
+    if grid.tile_of(cell) == key {
+      grid.has_cell(result.0, cell) == (@count(:hit, cell) > 0)
+        and grid.has_cell(result.1, cell) == (@count(:pass, cell) > 0)
+    }
+  }
+
   tile = @by_key.get(key) else return (grid.blank, grid.blank)
   (tile.hits.above_zero(), tile.passes.above_zero())
 }

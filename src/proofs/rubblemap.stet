@@ -65,3 +65,33 @@ proof fn holding_counts_breaks(periods: Periods, time: Int) {
   prove periods.breaks[..period].count(start => start <= time) == period
   prove periods.breaks[period..].count(start => start <= time) == 0
 }
+
+proof fn last_period_counts_scans(map: FloorMap, cell: Cell) {
+  spec now = map.history(cell)[map.periods.last()]
+
+  claim now.hits == map.scans.values().count(scan => {
+    is_in_last_period(map.breaks(), scan) and scan.mark(map.cell_size, cell) == :hit
+  })
+
+  claim now.passes == map.scans.values().count(scan => {
+    is_in_last_period(map.breaks(), scan) and scan.mark(map.cell_size, cell) == :pass
+  })
+
+  history_counts_scans(map, cell, map.periods.last())
+  prove every scan in map.scans.values() {
+    map.periods.span(map.periods.last()).has(scan.fan.time) == is_in_last_period(map.breaks(), scan)
+  }
+}
+
+proof fn same_scans_same_history(a: FloorMap, b: FloorMap, cell: Cell) {
+  require identical(a.cell_size, b.cell_size) and is_permutation(a.scans.values(), b.scans.values())
+  require a.breaks() == b.breaks()
+  claim a.history(cell) == b.history(cell)
+
+  prove every period in 0..=a.periods.last() {
+    a.history(cell)[period] == b.history(cell)[period]
+  } by {
+    history_counts_scans(a, cell, period)
+    history_counts_scans(b, cell, period)
+  }
+}
