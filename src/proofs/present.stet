@@ -25,7 +25,6 @@ pub proof fn follows_totals(history: [Evidence], settings: Settings) {
     hits == 0 or passes >= settings.enough_passes
   }
 
-  latest_follows_totals(history, settings)
   latest_follows_totals(history[..history.size - 1], settings)
 }
 

@@ -61,9 +61,6 @@ proof fn holding_counts_breaks(periods: Periods, time: Int) {
   spec period = periods.holding(time)
 
   claim period == periods.breaks.count(start => start <= time)
-
-  prove periods.breaks[..period].count(start => start <= time) == period
-  prove periods.breaks[period..].count(start => start <= time) == 0
 }
 
 proof fn last_period_counts_scans(map: FloorMap, cell: Cell) {
