@@ -1,6 +1,6 @@
 # rubblemap
 
-A Stet package that turns a rescue robot's range readings into a floor map of open, blocked, disputed and unseen cells. If a scan turns out to be misplaced, you can move it or take it back, and it leaves no trace.
+A Stet package that turns a rescue robot's range readings into a floor map of open, blocked, disputed and unseen cells. If a scan turns out to be misplaced, you can move it or take it back, and it leaves no trace. After an aftershock, it shows what fell, what was cleared and what nobody has checked again.
 
 Add it to a project with `stet add PATH/TO/THIS/FOLDER rescue/rubblemap`. It does no input or output, so it needs no grants.
 
@@ -44,6 +44,9 @@ Distances are in meters (or any one unit), with x to the right and y upward. Ang
 | `picture()` | Shows all that's been seen, or `picture(area)` just a part. A picture has `at(cell)`, `states`, `to_text()` and `to_png()`. |
 | `cell_at(x, y)` | Finds the cell at a position. |
 | `evidence(cell)`, `state(cell)` | Returns a cell's counts of hits and passes, or what they mean. |
+| `mark_break(time)`, `remove_break(time)`, `breaks()` | Say when the building may have changed. |
+| `present_picture()`, `present_state(cell)` | Show the floor as it is now. |
+| `evidence_in_period(cell, time)` | Returns a cell's counts between the breaks on each side of a time. |
 | `scan(id)`, `scan_count()`, `tile_count()`, `bounds()` | Say what the map holds. |
 
 A reading counts only if it's more than 0, at least the fan's `min_range`, and less than its `max_range`. Anything else, such as `no_return` or NaN, draws no wall and clears no space. `min_range` is 0 unless you give one. Do give it if your range finder reports an error as a tiny distance, which would draw a wall under the robot. Each scan adds at most one hit or one pass to a cell, and a hit wins.
@@ -56,6 +59,54 @@ A reading counts only if it's more than 0, at least the fan's `min_range`, and l
 | unseen | there are none | a space | gray |
 
 To forgive the odd echo from dust, write `map.picture(thresholds: Thresholds { open_up_to: 5, blocked_from: 60 })`, in percent. NOTES.md has the finer points.
+
+## The floor as it is now
+
+`picture`, `state` and `evidence` count every scan alike, so after a collapse the old scans outvote the new ones. To see what changed, give each fan a `time`, mark a break at each aftershock, and ask for the present view.
+
+```stet
+var map = FloorMap.new(0.5)
+pose = Pose { x: 0.25, y: 0.25, heading: 0.0 }
+fan = Fan { first_angle: 0.0, angle_step: 0.0, max_range: 12.0, ranges: [3.0], time: 10 }
+for _ in 0..30 { _ = map.add(pose, fan) }
+
+// A slab falls, and one scan sees it.
+map.mark_break(20)
+_ = map.add(pose, Fan { ..fan, ranges: [1.0], time: 20 })
+
+Console.print(map.picture().to_text())  // ..?...#
+Console.print(map.present_picture().to_text())  // ..X,,,#
+```
+
+**A collapse with no break marked is still outvoted, even in the present view.** The map never marks a break by itself, so the slab may show as disputed, or with lenient thresholds as open. You can mark the break late, once you know of it, but only if the scans have times.
+
+A time is any Int, in any unit, and is 0 unless you give one. Scans and breaks may arrive in any order. A scan that you read or withdraw has its time in `fan.time`. Breaks split time into periods, and a scan at exactly a break's time is after it. The last period follows the last break, even if it has no scans yet.
+
+Each period that saw a cell gives it a verdict of open, blocked or disputed, from that period's counts and your thresholds. But one stray beam mustn't take a wall away. So if the verdict before was blocked or disputed, open becomes disputed unless the period has `enough_passes`, which is 3 by default. A cell is shown as the first of these that fits:
+
+| Present state | When | Text | PNG |
+|-|-|-|-|
+| unseen | It has no verdict. | a space | gray |
+| unchecked | Its latest verdict is open, but isn't from the last period. | `,` | blue |
+| fallen | The last period's verdict is blocked, and the one before was open. | `X` | magenta |
+| cleared | The last period's verdict is open, and the one before was blocked. | `o` | green |
+| open, blocked, disputed | That's its latest verdict. | `.` `#` `?` | white, black, orange |
+
+So fallen and cleared only last until the next break. `present_picture` takes an area, `thresholds` and `max_cells` as `picture` does, and then `enough_passes`. What it returns has `at(cell)`, `states`, `to_text()` and `to_png()` too.
+
+### What breaks cost
+
+With no breaks, nothing is counted twice, and a scan's time takes 8 bytes. With any, each period keeps counts of its own for the tiles that it saw, and adding, correcting or withdrawing a scan takes up to a tenth longer. These were measured after the hour's search that's described under Speed, with the breaks evenly spaced:
+
+| Breaks | Extra memory | `present_picture` | To mark a break 40 scans back | To remove it | To mark one in the middle of a period |
+|-|-|-|-|-|-|
+| none | none | 0.3 ms | 6 ms | under 1 ms | 6 s |
+| 10 | 6 MB | 1.5 ms | 6 ms | 6 ms | 0.6 s |
+| 1,000 | 160 MB | 170 ms | 6 ms | 5 ms | 7 ms |
+
+- Marking or removing a break looks at every scan's time, and then draws again the scans of the period on one side of it, whichever has fewer. So a recent break is quick, and one in the middle of a long period isn't. The first break also copies the map's counts, and removing the only one draws nothing.
+- A period takes at most about as much memory as the whole map's counts. That's 0.5 MB here, and far more for a large floor or very long beams. The number of breaks isn't limited.
+- The present picture reads every period for each cell that has both hits and passes, which are usually just along the walls. If dust gives all 65,000 cells both, it takes 25 ms with ten breaks.
 
 ## A map for each floor
 
@@ -80,13 +131,13 @@ That grows with the square of the limit. More beams reach hardly any more tiles,
 
     stet build demo/main.stet -o tmp/demo && (cd tmp && ./demo)
 
-A simulated robot crawls through a damaged building, and for a while has the wrong heading. tmp/before.png shows the ghost walls that this draws, and tmp/after.png the map once those poses are corrected.
+A simulated robot crawls through a damaged building, and for a while has the wrong heading. tmp/before.png shows the ghost walls that this draws, and tmp/after.png the map once those poses are corrected. Then an aftershock drops a slab across the corridor and takes away a heap of rubble, and the robot goes back in. In tmp/outvoted.png both are only disputed. tmp/present.png shows them as fallen and cleared, and all that's behind the slab as unchecked.
 
 ## Speed
 
     stet build demo/benchmark.stet -o tmp/benchmark && tmp/benchmark
 
-This draws an hour's search: 144,000 scans of 1,081 beams, in cells of 5 cm. On one core of a recent x86-64 server, adding or withdrawing a scan takes about 70 µs, correcting one 130 µs, and a picture of the 16 by 10 meter building 90 µs. It peaks at 650 MB, nearly all of it the readings that are kept so that scans can be withdrawn, at 4 bytes a beam.
+This draws an hour's search: 144,000 scans of 1,081 beams, in cells of 5 cm. On one core of a recent x86-64 server, adding or withdrawing a scan takes about 70 µs, correcting one 130 µs, and a picture of the 16 by 10 meter building 90 µs. It peaks at 650 MB, nearly all of it the readings that are kept so that scans can be withdrawn, at 4 bytes a beam. `tmp/benchmark 60 10` runs it with ten breaks.
 
 A beam is drawn as runs of bits, a row at a time (src/pen.stet). Each tile of 64 by 64 cells stores its counters as bit planes, so a scan updates whole rows at once, and a count never overflows (src/counters.stet).
 
@@ -104,24 +155,29 @@ For every map, after any series of calls:
 - **Stored scans.** Each of those calls changes the stored pose and readings of its own scan and no other, and a map never gives out an id twice.
 - **States.** A cell's state follows from its counts and the thresholds. It's never open unless a scan in the map saw through it, and by default never if one hit it. It's never blocked or disputed unless one hit it, and it's unseen exactly when none did either. With no thresholds given, `state` and `picture` follow the table of states above.
 - **Pictures.** A picture's `at` and `states` have the state of each cell of its area in the right place, and `at` has nothing outside it. `picture` fails only if the area is over `max_cells`. `bounds` is the smallest area that holds every seen cell.
+- **Breaks.** They're listed in rising order. `mark_break` refuses just a break that's there, and `remove_break` just one that isn't, and then nothing changes. Otherwise they add or remove that one break, and leave the scans and their total counts alone. No other call changes the breaks, and `correct` keeps a scan's time.
+- **Periods.** A cell's counts in a period are those of the scans now in the map whose times are in it, and a scan at a break's time is after it. Its counts in all the periods add up to exactly its `evidence`.
+- **The present view** follows the rules and the table above, including their defaults. Two maps with the same cell size, scans and breaks show the same, whatever the order of their calls, and whatever was withdrawn or removed. The present picture's `at` and `states` have each cell's `present_state`, and it has the same area and fails in the same cases as `picture`.
+- **What it never shows.** A cell is never open or cleared unless a scan in the last period saw through it, and by default never if one in that period hit it. With the default thresholds, a cell that any scan hit is never open, cleared or unchecked with fewer than `enough_passes` in all. It's never fallen or cleared unless scans on the two sides of the last break disagree, and it's unseen exactly when its `state` is.
 - **Positions.** `cell_at` returns the cell that holds a position, once that's rounded to a 256th of a cell, on every side of the origin.
 - **No crashes.** Every loop ends, and no index, sum or conversion can fail, apart from the checks that are listed last on this page.
 
-The claims are in rubblemap.stet, and proved.stet states SPEC.md's three rules again as laws about several calls, with more for beams that are too long, other floors' ids and the default thresholds. `stet prove --list-claims` lists them all.
+The claims are in rubblemap.stet, and proved.stet states SPEC.md's three rules again as laws about several calls, with more for beams that are too long, other floors' ids and the default settings. `stet prove --list-claims` lists them all.
 
 ### Where the proofs stop
 
 - A beam runs between two points that are worked out in floats, with a sine and a cosine, and rounded to a 256th of a cell. The claims use the same formula as the code, so they don't show that it's the right one, or how far it may be from the exact point.
 - They end at a picture's `states`, and say nothing about what `to_text` and `to_png` write.
-- They say nothing about time or memory. A very large `max_beam_cells` or `max_cells` can use up either, and so can a huge number of beams or scans.
+- They say nothing about time or memory. A very large `max_beam_cells` or `max_cells` can use up either, and so can a huge number of beams, scans or breaks.
 
 ## What's only tested
 
 - That a beam ends where it pointed, to within a 256th of a cell, so that an ordinary scan is on the grid. This is tried with angles, positions and cells of every size, against a different formula.
 - That the geometry which the claims use is right. A slow model works out a beam's cells in another way, and counts the remaining scans from scratch.
 - That `to_text` and `to_png` show a picture's states, and that the PNG file is valid, even one of over 1 MiB.
-- Which failure a refused call gives, apart from a beam that's too long, and which comes first if a scan has several faults. The messages are only tested too.
-- The defaults of `min_range`, `name`, `max_beam_cells` and `max_cells`, and what `scan_count` and `tile_count` return.
+- Which failure a refused call gives, apart from a beam that's too long or a break, and which comes first if a scan has several faults. The messages are only tested too.
+- That after an hour's search with ten breaks, it takes under a tenth of a second to mark one 40 scans back, to remove it, or to get the present picture (test/breaks.stet).
+- The defaults of `min_range`, `time`, `name`, `max_beam_cells` and `max_cells`, and what `scan_count` and `tile_count` return.
 
 ## What's checked at run time
 
