@@ -1,7 +1,7 @@
 # Notes
 
 ## Open questions
-- **Is it all right that a pattern which lists every field of a `Fan` needs a `..` now?** Existing callers are to work unchanged, but `withdraw` can only give a time if one of its records gains a field, and Stet refuses a pattern that leaves one out. The time is in `Fan`, since callers do take a `Scan` apart as `Scan { pose, fan }`, and none that we have takes a `Fan` apart.
+- **Should a scan clear the cell that one of its untrusted readings ends in?** With cells of 0.5 and a trusted range of 1.5, a reading of 1.6 ends in the cell where the clearing stops. The ticket has no such case. As built, that scan leaves the cell alone, and gives `[...    ]`, not `[....   ]`. The ticket says that the beam "clears space as today", and today a scan never clears a cell where it found a wall. Otherwise a wall just out of range would show as open, and three scans that all measured it would show it as cleared, though no beam went through it (rules 7 and 12).
 
 ## Rules that must always hold
 1. One scan changes a cell at most once, however many of its beams reach that cell.
@@ -17,15 +17,22 @@
 11. The present view depends only on the scans now in the map, their times, the breaks now marked and the settings asked for. It never depends on the order of calls, or on anything withdrawn or removed.
 12. The present view never shows a cell as open or cleared unless a scan in the last period saw through it, and by default never if one in that period hit it.
 13. A cell's counts in all the periods add up to exactly its `evidence`.
+14. A reading beyond its scan's `trusted_range` never draws a wall, and nothing is cleared beyond that range, apart from rounding.
+15. A scan whose `trusted_range` isn't given draws every return in full.
 
 ## Other rules
 - A reading is a return exactly when it's more than 0, at least `min_range` (0 by default), and less than `max_range`. No other reading gets its scan refused, even one below a valid `min_range` that would end off the grid.
-- Poses and the ends of beams are rounded to the nearest 256th of a cell, and so is a position given to `cell_at`.
+- A return is trusted if it's at most the fan's `trusted_range`, which is an F32 as the readings are, and infinity by default. It may be below `min_range` or above `max_range`, and it never turns a lost beam into a return.
+- An untrusted return's beam is cut short at the trusted range. Its scan gives no pass to the cell that the whole beam ends in, even if another of its beams runs through that cell, and no hit unless a trusted one ends there. Other scans count there as usual.
+- Poses, the ends of beams and the points where they're cut short are rounded to the nearest 256th of a cell, and so is a position given to `cell_at`. A beam that's cut so short that it has no length clears nothing.
 - A beam clears every cell that some length of it lies in, including the robot's own. Touching a cell's corner doesn't count. A beam that runs exactly along a grid line counts for the cells above it or to its right.
+- A beam that's cut short exactly on a cell's edge doesn't clear the cell beyond it.
 - A beam that ends exactly on a cell's edge hits the cell beyond that edge. So for a wall on an edge that's seen from the right or from above, `cell_at` of its position is the cell just in front of it.
-- The grid reaches 2^30 cells each way from the origin, which is 53,000 km with cells of 5 cm. A scan is refused whole if its pose or any return is beyond that, if `heading + first_angle` or the whole sweep (`angle_step` times the number of beams) is NaN or beyond 1e15 either way, if its `max_range` isn't more than 0, or if its `min_range` is negative, NaN or not less than its `max_range`.
+- The grid reaches 2^30 cells each way from the origin, which is 53,000 km with cells of 5 cm. A scan is refused whole if its pose or any return is beyond that, if `heading + first_angle` or the whole sweep (`angle_step` times the number of beams) is NaN or beyond 1e15 either way, if its `max_range` isn't more than 0, if its `min_range` is negative, NaN or not less than its `max_range`, or if its `trusted_range` isn't more than 0.
 - `add` also refuses a scan whole if a return is too long, and names the first such beam. That's when the reading, divided by the cell size, is more than the map's `max_beam_cells` (from 0 to 2^56, and 8,192 by default). The pose plays no part, so `correct` never fails for this reason. The division is in 64-bit floats, with no allowance for rounding: as an F32, 409.6 is a little over 8,192 cells of 5 cm.
-- A scan with several faults fails for the first of these: its pose, its angles, its `max_range`, a return off the grid, its `min_range`, a return that's too long. If the `min_range` is bad, returns off the grid are looked for as if it were 0.
+- A scan with several faults fails for the first of these: its pose, its angles, its `max_range`, a return off the grid, its `min_range`, a return that's too long, its `trusted_range`. If the `min_range` is bad, returns off the grid are looked for as if it were 0.
+- An untrusted return is off the grid or too long by its whole reading, and not by the part that's drawn. That goes for `correct` too, where it's off the grid.
+- A `Fan` may gain fields, so a pattern that takes one apart should end with `..`.
 - Withdrawing a scan frees its tiles, but the table that listed them keeps its size.
 - A scan with no returns still gets an id, and a corrected scan keeps its id.
 - Withdrawing or correcting a scan that isn't in the map fails with `UnknownScan`. So does an id that was given out under another name, for which `scan` finds nothing.
