@@ -32,9 +32,12 @@ pub spec fn times_put(patches: [Patch], mark: Mark, cell: Cell) -> Int {
 }
 
 // What a scan's beams should do to a cell. However many reach it, it gets one mark, and a hit wins.
+// A cut beam's wall isn't drawn, but nor is its cell cleared.
 pub spec fn mark_of(beams: Beams, cell: Cell) -> Mark? {
   if beams.ends.any(end => ends_in(beams.origin, end, cell.x, cell.y)) { return :hit }
+  if beams.cut.any(beam => ends_in(beams.origin, beam.end, cell.x, cell.y)) { return none }
   if beams.ends.any(end => runs_through(beams.origin, end, cell.x, cell.y)) { return :pass }
+  if beams.cut.any(beam => runs_through(beams.origin, beam.stop, cell.x, cell.y)) { return :pass }
   none
 }
 
@@ -70,22 +73,24 @@ pub fn rasterize(beams: Beams) -> List<Patch> {
         == any i in 0..done { runs_through(origin, beams.ends[i], cell.x, cell.y) }
     }
 
-    sketch.mark_beam(origin, end)
+    sketch.mark_hit(hit_cell(origin, end))
+    sketch.mark_path(origin, end)
   }
+
+  for beam in beams.cut { sketch.mark_path(origin, beam.stop) }
+
+  // This comes last, so that no other beam can clear the cell again.
+  for beam in beams.cut { sketch.erase_pass(hit_cell(origin, beam.end)) }
 
   patches_of(sketch)
 }
 
-inline fn Sketch.mark_beam(edit self, origin: Point, end: Point) {
-  claim every cell: Cell {
-    @has(:hits, cell) == ((old self).has(:hits, cell) or ends_in(origin, end, cell.x, cell.y))
-  }
-
+inline fn Sketch.mark_path(edit self, origin: Point, end: Point) {
+  claim every cell: Cell { @has(:hits, cell) == (old self).has(:hits, cell) }
   claim every cell: Cell {
     @has_pass(cell) == ((old self).has_pass(cell) or runs_through(origin, end, cell.x, cell.y))
   }
 
-  @mark_hit(hit_cell(origin, end))
   if (end.y - origin.y).abs() > (end.x - origin.x).abs() {
     // Swapping x and y in both a beam and a cell doesn't change whether they meet.
     prove every cell: Cell {
@@ -185,6 +190,18 @@ fn Sketch.mark_hit(edit self, cell: Cell) {
   position = @find(grid.tile_of(cell))
   edit marks = @tiles.value_at(position)
   marks.hits[offset_in_tile(cell.y)] |= u64(1) << offset_in_tile(cell.x)
+}
+
+// This adds no tile, since the cell may be far beyond all that's drawn.
+fn Sketch.erase_pass(edit self, cell: Cell) {
+  claim every layer: Layer, other: Cell {
+    @has(layer, other) == ((old self).has(layer, other) and (layer is :hits or other != cell))
+  }
+
+  edit marks = @tiles.get(grid.tile_of(cell)) else return
+  (column, row) = (offset_in_tile(cell.x), offset_in_tile(cell.y))
+  marks.flat_passes[row] &= ~(u64(1) << column)
+  marks.steep_passes[column] &= ~(u64(1) << row)
 }
 
 // Marks each cell that some length of the line from a to b lies in. If the beam is steep, then the

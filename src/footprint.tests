@@ -12,8 +12,13 @@ fn add_cells(edit cells: Set<Pair>, tile: TileKey, bitmap: Bitmap) {
 
 fn point(pair: Pair) -> Point { Point { x: pair.0, y: pair.1 } }
 
-fn traced(origin: Pair, ends: [Pair]) -> Touched {
-  patches = rasterize(Beams { origin: point(origin), ends: ends.map(point) })
+fn traced(origin: Pair, ends: [Pair], cut: [(Pair, Pair)] = []) -> Touched {
+  patches = rasterize(Beams {
+    origin: point(origin),
+    ends: ends.map(point),
+    cut: cut.map(((stop, end)) => grid.CutBeam { stop: point(stop), end: point(end) }),
+  })
+
   expect Set.of(patches.map(patch => patch.tile)).size == patches.size
   var touched = Touched { hits: Set(), passes: Set() }
   for patch in patches {
@@ -97,4 +102,36 @@ test "beams come back to tiles that have been pushed out of the recent ones" {
     (290_000, 20),
   ]
   expect traced((77, 255), ends) == touched_by((77, 255), ends)
+}
+
+test "a cut beam hits nothing, and doesn't clear a cell that it only reaches the edge of" {
+  origin = (128, 128)
+  far = each(2000, 1_000_000)
+  expect traced(origin, [], [((512, 128), (far, 128))]) == touching([], [(0, 0), (1, 0)])
+  expect traced(origin, [], [((513, 128), (far, 128))]) == touching([], [(0, 0), (1, 0), (2, 0)])
+  expect traced(origin, [], [((128, -256), (128, -far))]) == touching([], [(0, 0), (0, -1)])
+  expect traced(origin, [], [(origin, (far, 128))]) == touching([], [])
+}
+
+test "no beam clears the cell that a cut one ends in, but one may hit it" {
+  origin = (128, 128)
+  near = ((600, 128), (700, 128))
+  far = ((600, 128), (2000, 128))
+  expect traced(origin, [], each([near, far], [far, near])) == touching([], [(0, 0), (1, 0)])
+  expect traced(origin, [(550, 128)], [near]) == touching([(2, 0)], [(0, 0), (1, 0)])
+}
+
+test "cut beams among whole ones agree with the plain version" (seed: u32) {
+  var rng = random.new(seed)
+  for spacing in [1, 128, 256 * 16] {
+    reach = if spacing == 1 { 1000 } else { 6 }
+    points = List.filled_by(
+      12,
+      _ => (rng.between(-reach, reach) * spacing, rng.between(-reach, reach) * spacing),
+    )
+
+    (origin, ends) = (points[0], points[1..1 + rng.below(4)])
+    cut = points[4..].chunks(2).map(pair => (pair[0], pair[1]))
+    expect traced(origin, ends, cut) == touched_by(origin, ends, cut)
+  }
 }

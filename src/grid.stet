@@ -18,8 +18,11 @@ pub type Offset = Int where 0 <= it < tile_side
 
 pub data Point { x: Units, y: Units }
 
-// The beams of one scan that came back.
-pub data Beams { origin: Point, ends: List<Point> }
+// The beams of one scan that came back. Those in `ends` draw walls, and those in `cut` don't.
+pub data Beams { origin: Point, ends: List<Point>, cut: List<CutBeam> = [] }
+
+// A beam that came back from `end`, but only clears space as far as `stop`.
+pub data CutBeam { stop: Point, end: Point }
 
 // Cell (0, 0) has its lower left corner at the origin. x grows to the right, and y upward.
 pub data Cell { x: i32, y: i32 }

@@ -30,8 +30,11 @@ fn cells_along(origin: Pair, end: Pair) -> List<Pair> {
   cells
 }
 
-pub fn touched_by(origin: Pair, ends: [Pair]) -> Touched {
+// Each of `cut` is where an untrusted beam stops clearing, and then where it came back from.
+pub fn touched_by(origin: Pair, ends: [Pair], cut: [(Pair, Pair)] = []) -> Touched {
   hits = Set.of(ends.map(end => cell_just_after(origin, end, 1, 1)))
-  crossed = Set.of(ends.flat_map(end => cells_along(origin, end)))
-  Touched { hits, passes: crossed.difference(hits) }
+  undrawn_walls = Set.of(cut.map(((_, end)) => cell_just_after(origin, end, 1, 1)))
+  stops = ends + cut.map(((stop, _)) => stop)
+  crossed = Set.of(stops.flat_map(stop => cells_along(origin, stop)))
+  Touched { hits, passes: crossed.difference(hits).difference(undrawn_walls) }
 }
