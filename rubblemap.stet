@@ -11,11 +11,11 @@ must only panic explicitly
 
 import ./src/footprint { Mark, Patch, rasterize, times_put }
 import ./src/geometry { ends_in, runs_through }
-import ./src/grid { Point }
+import ./src/grid { CutBeam, Point }
 import ./src/periods { Periods, Span }
 import ./src/picture
 import ./src/present { Settings }
-import ./src/sensor { aim, has_return_at, is_drawable }
+import ./src/sensor { aim, has_cut_beam, has_wall_at, is_drawable, is_within_limits }
 import ./src/states
 import ./src/tiles { Tiles }
 
@@ -48,19 +48,29 @@ ScanId is Equal
 pub data Scan { pose: Pose, fan: Fan }
 
 // What a scan does to a cell, which is SPEC.md's first two rules. It leaves at most one mark, a hit
-// wins over a pass, and only beams with returns count.
+// wins over a pass, and only beams with returns count. One from beyond the trusted range is cut
+// short there, and the cell that it ends in is neither hit by it nor cleared.
 spec fn Scan.mark(self, cell_size: F64, cell: Cell) -> Mark? {
   opaque
   origin = sensor.nearest_point(@pose.x, @pose.y, cell_size) else return none
   is_hit = any end: Point {
-    has_return_at(@pose, @fan, cell_size, end) and ends_in(origin, end, cell.x, cell.y)
+    has_wall_at(@pose, @fan, cell_size, end) and ends_in(origin, end, cell.x, cell.y)
   }
 
   is_passed = any end: Point {
-    has_return_at(@pose, @fan, cell_size, end) and runs_through(origin, end, cell.x, cell.y)
+    has_wall_at(@pose, @fan, cell_size, end) and runs_through(origin, end, cell.x, cell.y)
   }
 
-  if is_hit { :hit } else if is_passed { :pass } else { none }
+  has_untrusted_wall = any cut: CutBeam {
+    has_cut_beam(@pose, @fan, cell_size, cut) and ends_in(origin, cut.end, cell.x, cell.y)
+  }
+
+  is_passed_before_cut = any cut: CutBeam {
+    has_cut_beam(@pose, @fan, cell_size, cut) and runs_through(origin, cut.stop, cell.x, cell.y)
+  }
+
+  if is_hit { return :hit }
+  if (is_passed or is_passed_before_cut) and not has_untrusted_wall { :pass } else { none }
 }
 
 // How many of the scans in a span leave this mark on a cell.
@@ -169,7 +179,7 @@ pub fn FloorMap.add(edit self, pose: Pose, take fan: Fan) -> ScanId fails BadSca
   claim terminates
   claim never panics except [FloorMap.new_id]
   claim succeeds == (is_drawable(pose, fan, @cell_size) and too_long is none)
-  claim if is_drawable(pose, fan, @cell_size) and too_long is some(beam) {
+  claim if is_within_limits(pose, fan, @cell_size) and too_long is some(beam) {
     fails :beam_too_long(beam)
   }
 
@@ -195,7 +205,8 @@ pub fn FloorMap.add(edit self, pose: Pose, take fan: Fan) -> ScanId fails BadSca
   claim if succeeds { result.map_name.value == @name() }
 
   if fan.first_too_long(@cell_size, @max_beam_cells) is some(beam) {
-    _ = aim(pose, fan, @cell_size)  // Any other fault is reported first. Aiming draws nothing.
+    // Any fault but a bad trusted range is reported first. Aiming draws nothing.
+    _ = aim(pose, fan, @cell_size) catch :bad_trusted_range {}
     fail :beam_too_long(beam)
   }
 

@@ -1,6 +1,6 @@
 // Turns a pose and a fan of distance readings into beams on the grid.
 import math { tau }
-import ./grid { Beams, Point, max_units, units_per_cell }
+import ./grid { Beams, CutBeam, Point, max_units, units_per_cell }
 
 // Where the range finder was. The heading is in radians, counterclockwise from the x axis.
 pub data Pose { x: F64, y: F64, heading: F64 }
@@ -13,6 +13,8 @@ pub data Fan {
   // Some range finders report an error as a tiny distance. A reading below this is no return.
   min_range: F32 = 0.0,
   max_range: F32,
+  // A return from beyond this draws no wall, and only clears space this far.
+  trusted_range: F32 = F32.infinity(),
   ranges: List<F32>,
   // When the sweep was made, in any unit. It's only ever compared with a map's breaks.
   time: Int = 0,
@@ -28,6 +30,7 @@ pub type BadScan =
   | beam_off_grid(Int)
   | bad_min_range
   | beam_too_long(Int)
+  | bad_trusted_range
 
 BadScan is Shown {
   fn text(self) -> Text {
@@ -38,6 +41,7 @@ BadScan is Shown {
       :beam_off_grid(beam) => "beam {beam} doesn't end within 2^30 cells of the origin"
       :bad_min_range => "the fan's min_range isn't at least 0 and less than its max_range"
       :beam_too_long(beam) => "beam {beam} is too long for the map's max_beam_cells"
+      :bad_trusted_range => "the fan's trusted_range isn't more than 0"
     }
   }
 }
@@ -90,14 +94,19 @@ fn within_a_turn(angle: F64) -> F64 {
   if angle.abs() <= tau { angle } else { angle.sin_full_range().atan2(angle.cos_full_range()) }
 }
 
+// The point at some distance along one of a fan's beams, or none if that's off the grid.
+spec fn point_along(pose: Pose, fan: Fan, cell_size: F64, beam: Int, distance: F32) -> Point? {
+  first_angle = within_a_turn(pose.heading) + within_a_turn(fan.first_angle)
+  angle = first_angle + F64(beam) * within_a_turn(fan.angle_step)
+  range = F64(distance)
+  nearest_point(pose.x + range * angle.cos(), pose.y + range * angle.sin(), cell_size)
+}
+
 // Where one of a fan's beams ends, or none if that's off the grid.
 pub spec fn end_of(pose: Pose, fan: Fan, cell_size: F64, beam: Int) -> Point? {
   require 0 <= beam < fan.ranges.size
 
-  first_angle = within_a_turn(pose.heading) + within_a_turn(fan.first_angle)
-  angle = first_angle + F64(beam) * within_a_turn(fan.angle_step)
-  range = F64(fan.ranges[beam])
-  nearest_point(pose.x + range * angle.cos(), pose.y + range * angle.sin(), cell_size)
+  point_along(pose, fan, cell_size, beam, fan.ranges[beam])
 }
 
 // Whether a beam that came back ends at this point.
@@ -107,9 +116,32 @@ pub spec fn has_return_at(pose: Pose, fan: Fan, cell_size: F64, end: Point) -> B
   }
 }
 
-// The scans that have to be accepted, unless a return is too long. The limits are those in
-// NOTES.md.
+// Whether one that came back from within the trusted range does.
+pub spec fn has_wall_at(pose: Pose, fan: Fan, cell_size: F64, end: Point) -> Bool {
+  any beam, range in fan.ranges {
+    fan.is_return(range)
+      and range <= fan.trusted_range
+      and end_of(pose, fan, cell_size, beam) == end
+  }
+}
+
+// Whether one that came back from beyond the trusted range is cut short like this.
+pub spec fn has_cut_beam(pose: Pose, fan: Fan, cell_size: F64, cut: CutBeam) -> Bool {
+  any beam, range in fan.ranges {
+    fan.is_return(range)
+      and range > fan.trusted_range
+      and point_along(pose, fan, cell_size, beam, fan.trusted_range) == cut.stop
+      and end_of(pose, fan, cell_size, beam) == cut.end
+  }
+}
+
+// The scans that have to be accepted, unless a return is too long.
 pub spec fn is_drawable(pose: Pose, fan: Fan, cell_size: F64) -> Bool {
+  is_within_limits(pose, fan, cell_size) and fan.trusted_range > 0
+}
+
+// The limits are those in NOTES.md. The trusted range plays no part in them.
+pub spec fn is_within_limits(pose: Pose, fan: Fan, cell_size: F64) -> Bool {
   nearest_point(pose.x, pose.y, cell_size) is not none
     and (pose.heading + fan.first_angle).abs() <= 1e15
     and (fan.angle_step * F64(fan.ranges.size)).abs() <= 1e15
@@ -124,12 +156,18 @@ pub fn aim(pose: Pose, fan: Fan, cell_size: F64) -> Beams fails BadScan {
   claim if succeeds { nearest_point(pose.x, pose.y, cell_size) == result.origin }
   claim if succeeds {
     every end: Point {
-      result.ends.has(end) == has_return_at(pose, fan, cell_size, end)
+      result.ends.has(end) == has_wall_at(pose, fan, cell_size, end)
     }
   }
 
   claim if succeeds {
-    result.ends.size == fan.ranges.count(range => fan.is_return(range))
+    every cut: CutBeam {
+      result.cut.has(cut) == has_cut_beam(pose, fan, cell_size, cut)
+    }
+  }
+
+  claim if succeeds {
+    result.ends.size + result.cut.size == fan.ranges.count(range => fan.is_return(range))
   }
 
   origin = nearest_point(pose.x, pose.y, cell_size) else fail :pose_off_grid
@@ -138,7 +176,7 @@ pub fn aim(pose: Pose, fan: Fan, cell_size: F64) -> Beams fails BadScan {
   if not (first_angle.abs() <= max_angle and sweep.abs() <= max_angle) { fail :bad_angle }
   if not (fan.max_range > 0) { fail :bad_max_range }
 
-  (xs, ys) = project(pose, fan, cell_size)
+  (xs, ys) = project(pose, fan, cell_size, fan.ranges)
   if not (0 <= fan.min_range < fan.max_range) {
     // A beam that's off the grid is reported first, and a bad min_range mustn't hide it.
     for beam, range in fan.ranges {
@@ -150,7 +188,7 @@ pub fn aim(pose: Pose, fan: Fan, cell_size: F64) -> Beams fails BadScan {
     fail :bad_min_range
   }
 
-  var ends = List<Point>()
+  var ends = List<Point>(), untrusted = List<(Int, Point)>()
   ends.reserve(fan.ranges.size)
   for beam, range in fan.ranges {
     invariant every done in 0..beam {
@@ -158,27 +196,38 @@ pub fn aim(pose: Pose, fan: Fan, cell_size: F64) -> Beams fails BadScan {
     }
 
     if fan.is_return(range) {
-      ends.push(on_grid(xs[beam], ys[beam]) else fail :beam_off_grid(beam))
+      end = on_grid(xs[beam], ys[beam]) else fail :beam_off_grid(beam)
+      if range <= fan.trusted_range { ends.push(end) } else { untrusted.push((beam, end)) }
     }
   }
 
-  Beams { origin, ends }
+  if not (fan.trusted_range > 0) { fail :bad_trusted_range }
+  Beams { origin, ends, cut: cut_short(pose, fan, cell_size, untrusted) }
 }
 
-// Works out where every beam ends, in units. It includes those with no return, whose answers mean
-// nothing, since a loop with no tests can be vectorized.
-simd fn project(pose: Pose, fan: Fan, cell_size: F64) -> (List<F64>, List<F64>) {
-  claim result.0.size == fan.ranges.size and result.1.size == fan.ranges.size
-  claim every beam in 0..fan.ranges.size {
-    on_grid(result.0[beam], result.1[beam]) == end_of(pose, fan, cell_size, beam)
+// Takes the number and the end of each return that's beyond the trusted range.
+fn cut_short(pose: Pose, fan: Fan, cell_size: F64, untrusted: [(Int, Point)]) -> List<CutBeam> {
+  if untrusted.is_empty() { return [] }
+
+  // Each stop is between the pose and its beam's end, which are both on the grid.
+  (xs, ys) = project(pose, fan, cell_size, List.filled(fan.ranges.size, fan.trusted_range))
+  untrusted.map(((beam, end)) => CutBeam { stop: on_grid(xs[beam], ys[beam]) else never, end })
+}
+
+// Works out the point at a distance along every beam, in units. It includes those with no return,
+// whose answers mean nothing, since a loop with no tests can be vectorized.
+simd fn project(pose: Pose, fan: Fan, cell_size: F64, ranges: [F32]) -> (List<F64>, List<F64>) {
+  claim result.0.size == ranges.size and result.1.size == ranges.size
+  claim every beam, range in ranges {
+    on_grid(result.0[beam], result.1[beam]) == point_along(pose, fan, cell_size, beam, range)
   }
 
   first_angle = within_a_turn(pose.heading) + within_a_turn(fan.first_angle)
   angle_step = within_a_turn(fan.angle_step)
-  var xs = List.filled(fan.ranges.size, 0.0), ys = List.filled(fan.ranges.size, 0.0)
-  for beam, range in fan.ranges {
+  var xs = List.filled(ranges.size, 0.0), ys = List.filled(ranges.size, 0.0)
+  for beam, range in ranges {
     invariant every done in 0..beam {
-      on_grid(xs[done], ys[done]) == end_of(pose, fan, cell_size, done)
+      on_grid(xs[done], ys[done]) == point_along(pose, fan, cell_size, done, ranges[done])
     }
 
     angle = first_angle + F64(beam) * angle_step

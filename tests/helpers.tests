@@ -29,3 +29,17 @@ pub fn first_cells(map: FloorMap, count: Size) -> List<(Int, Int)> {
 }
 
 pub fn one_reading(range: F32, time: Int) -> Fan { Fan { ..quarter_turns([range]), time } }
+
+// The x, y, hits and passes of each cell that's been seen.
+pub fn seen(map: FloorMap) -> List<(Int, Int, Int, Int)> {
+  area = map.bounds() else return []
+  var cells = List<(Int, Int, Int, Int)>()
+  for y in Int(area.low.y)..=area.high.y {
+    for x in Int(area.low.x)..=area.high.x {
+      evidence = map.evidence(Cell { x: i32(x), y: i32(y) })
+      if evidence.hits + evidence.passes > 0 { cells.push((x, y, evidence.hits, evidence.passes)) }
+    }
+  }
+
+  cells
+}

@@ -1,19 +1,5 @@
-import rubblemap { Cell, Fan, FloorMap, Pose, Scan }
-import ./helpers { ahead, in_cell, quarter_turns, start }
-
-// The x, y, hits and passes of each cell that's been seen.
-fn seen(map: FloorMap) -> List<(Int, Int, Int, Int)> {
-  area = map.bounds() else return []
-  var cells = List<(Int, Int, Int, Int)>()
-  for y in Int(area.low.y)..=area.high.y {
-    for x in Int(area.low.x)..=area.high.x {
-      evidence = map.evidence(Cell { x: i32(x), y: i32(y) })
-      if evidence.hits + evidence.passes > 0 { cells.push((x, y, evidence.hits, evidence.passes)) }
-    }
-  }
-
-  cells
-}
+import rubblemap { Fan, FloorMap, Pose, Scan }
+import ./helpers { ahead, in_cell, quarter_turns, seen, start }
 
 test "an error reading draws nothing, when its scan is added, corrected or withdrawn" {
   var map = FloorMap.new(0.5)

@@ -17,6 +17,8 @@ test "a refused scan says what's wrong with it" {
   expect refusal_of(pose, Fan { ..fan, max_range: 0.0 }) == "the fan's max_range isn't more than 0"
   expect refusal_of(pose, Fan { ..fan, min_range: -1.0 })
     == "the fan's min_range isn't at least 0 and less than its max_range"
+  expect refusal_of(pose, Fan { ..fan, trusted_range: 0.0 })
+    == "the fan's trusted_range isn't more than 0"
 }
 
 test "a beam is named by its place in the fan, counting those with no return" {
