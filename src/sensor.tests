@@ -71,15 +71,27 @@ fn up_to_digits(digits: F64, edit rng: random.Rng) -> F64 {
   if rng.chance(0.5) { size } else { -size }
 }
 
-// Only rounding to a unit may move a beam's end. The 0.01 is for the floats' own errors.
+// Only rounding to a unit may move a point. The 0.01 is for the floats' own errors.
+fn expect_along(point: Point, pose: Pose, direction: (F64, F64), range: F32, cell_size: F64) {
+  (x, y) = (pose.x + F64(range) * direction.0, pose.y + F64(range) * direction.1)
+  expect (F64(point.x) - 256.0 * x / cell_size).abs() <= 0.51
+  expect (F64(point.y) - 256.0 * y / cell_size).abs() <= 0.51
+}
+
 fn expect_true_ends(pose: Pose, fan: Fan, cell_size: F64) {
-  ends = aim(pose, fan, cell_size).ends
-  expect ends.size == fan.ranges.size
+  Beams { ends, cut, .. } = aim(pose, fan, cell_size)
+  expect ends.size + cut.size == fan.ranges.size
+  var trusted = 0
   var direction = turned(turned((1.0, 0.0), pose.heading), fan.first_angle)
   for beam, range in fan.ranges {
-    (x, y) = (pose.x + F64(range) * direction.0, pose.y + F64(range) * direction.1)
-    expect (F64(ends[beam].x) - 256.0 * x / cell_size).abs() <= 0.51
-    expect (F64(ends[beam].y) - 256.0 * y / cell_size).abs() <= 0.51
+    if range <= fan.trusted_range {
+      expect_along(ends[trusted], pose, direction, range, cell_size)
+      trusted += 1
+    } else {
+      expect_along(cut[beam - trusted].end, pose, direction, range, cell_size)
+      expect_along(cut[beam - trusted].stop, pose, direction, fan.trusted_range, cell_size)
+    }
+
     direction = turned(direction, fan.angle_step)
   }
 }
@@ -101,6 +113,8 @@ test "a beam ends where it pointed, for angles, positions and cells of every siz
   }
 
   expect_true_ends(pose, fan, cell_size)
+  trusted_range = F32(cell_size * up_to_digits(8.5, edit rng).abs())
+  expect_true_ends(pose, Fan { ..fan, trusted_range }, cell_size)
 }
 
 test "a heading and a first angle may be of any size if they cancel out" {

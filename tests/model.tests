@@ -4,6 +4,7 @@ import rubblemap {
   Area, Cell, Evidence, Fan, FloorMap, Pose, PresentState, Scan, ScanId, State, Thresholds,
   no_return,
 }
+import ./helpers { seen }
 import ./plain_beams { Pair, touched_by }
 
 const cell_size = 0.1
@@ -14,6 +15,10 @@ fn position(x: F64, y: F64) -> Pair {
   (units[0], units[1])
 }
 
+fn along(pose: Pose, angle: F64, distance: F32) -> Pair {
+  position(pose.x + F64(distance) * angle.cos(), pose.y + F64(distance) * angle.sin())
+}
+
 fn is_return(fan: Fan, range: F32) -> Bool {
   not (range.is_nan() or range <= 0.0 or range < fan.min_range or range >= fan.max_range)
 }
@@ -21,14 +26,18 @@ fn is_return(fan: Fan, range: F32) -> Bool {
 fn count_from_scratch(scans: [Scan]) -> Map<Pair, Evidence> {
   var counts = Map<Pair, Evidence>()
   for Scan { pose, fan } in scans {
-    var ends = List<Pair>()
+    var ends = List<Pair>(), cut = List<(Pair, Pair)>()
     for beam, range in fan.ranges {
       if not is_return(fan, range) { continue }
       angle = pose.heading + fan.first_angle + F64(beam) * fan.angle_step
-      ends.push(position(pose.x + F64(range) * angle.cos(), pose.y + F64(range) * angle.sin()))
+      if range > fan.trusted_range {
+        cut.push((along(pose, angle, fan.trusted_range), along(pose, angle, range)))
+      } else {
+        ends.push(along(pose, angle, range))
+      }
     }
 
-    touched = touched_by(position(pose.x, pose.y), ends)
+    touched = touched_by(position(pose.x, pose.y), ends, cut)
     for cell in touched.hits {
       counts.get_or_insert(cell, Evidence { hits: 0, passes: 0 }).hits += 1
     }
@@ -59,6 +68,7 @@ fn random_fan(edit rng: random.Rng) -> Fan {
     angle_step: rng.float() * 0.4 - 0.2,
     min_range: if rng.chance(0.5) { 0.0 } else { F32(rng.float()) },
     max_range: 3.0,
+    trusted_range: if rng.chance(0.5) { F32.infinity() } else { F32(3.3 - rng.float() * 3.3) },
     ranges,
   }
 }
@@ -139,6 +149,19 @@ test "a scan is refused for its first return that's over the limit" (seed: u32) 
   }
 
   expect_same(map, accepted)
+}
+
+// This doesn't use the model, so it doesn't share its idea of where a beam is cut.
+test "nothing is hit or cleared beyond the trusted range" (seed: u32) {
+  var rng = random.new(seed), map = FloorMap.new(cell_size)
+  pose = random_pose(edit rng)
+  fan = Fan { ..random_fan(edit rng), trusted_range: F32(3.0 - rng.float() * 3.0) }
+  _ = map.add(pose, fan)
+  for (x, y, _, _) in seen(map) {
+    across = max((F64(x) + 0.5 - pose.x / cell_size).abs() - 0.5, 0.0)
+    up = max((F64(y) + 0.5 - pose.y / cell_size).abs() - 0.5, 0.0)
+    expect across.hypot(up) <= F64(fan.trusted_range) / cell_size + 1.0 / 256.0
+  }
 }
 
 type Step = add | add_three | correct | withdraw
