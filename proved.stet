@@ -5,8 +5,8 @@
 import ./rubblemap {
   Cell, Fan, FloorMap, Pose, PresentState, Scan, ScanId, State, Thresholds, no_return,
 }
-import ./src/grid { Point }
-import ./src/sensor { has_return_at }
+import ./src/grid { CutBeam, Point }
+import ./src/sensor { has_cut_beam, has_wall_at }
 
 spec fn have_same_counts(a: FloorMap, b: FloorMap) -> Bool {
   every cell: Cell { a.evidence(cell) == b.evidence(cell) }
@@ -56,7 +56,11 @@ pub fn add_with_one_lost_beam(
   spec size = a.cell_size
 
   prove every end: Point {
-    has_return_at(pose, fan, size, end) == has_return_at(pose, other, size, end)
+    has_wall_at(pose, fan, size, end) == has_wall_at(pose, other, size, end)
+  }
+
+  prove every cut: CutBeam {
+    has_cut_beam(pose, fan, size, cut) == has_cut_beam(pose, other, size, cut)
   }
 
   _ = a.add(pose, fan)

@@ -9,9 +9,9 @@ pub module
 // ids.
 must only panic explicitly
 
-import ./src/footprint { Mark, Patch, rasterize, times_put }
+import ./src/footprint { Mark, Patch, mark_of, rasterize, times_put }
 import ./src/geometry { ends_in, runs_through }
-import ./src/grid { CutBeam, Point }
+import ./src/grid { Beams, CutBeam, Point }
 import ./src/periods { Periods, Span }
 import ./src/picture
 import ./src/present { Settings }
@@ -284,7 +284,9 @@ pub fn FloorMap.correct(edit self, id: ScanId, pose: Pose) fails UnknownScan | B
   }
 
   number = @number_of(id) else fail UnknownScan { id }
+  spec scans = @scans.values()
   edit scan = @scans.get(number) else fail UnknownScan { id }
+  proof counts_in_its_span(scans, @cell_size, @periods.span(@periods.holding(scan.fan.time)), scan)
 
   // Adding comes first, since it's the step that can fail, and it saves freeing a tile that both
   // poses touch.
@@ -416,7 +418,9 @@ fn patches_of(pose: Pose, fan: Fan, cell_size: F64) -> List<Patch> fails BadScan
   claim succeeds == is_drawable(pose, fan, cell_size)
   claim if succeeds { are_marks_of(result, Scan { pose, fan }, cell_size) }
 
-  rasterize(aim(pose, fan, cell_size))
+  beams = aim(pose, fan, cell_size)
+  proof beams_mark_as_their_scan(beams, Scan { pose, fan }, cell_size)
+  rasterize(beams)
 }
 
 spec fn are_marks_of(patches: [Patch], scan: Scan, cell_size: F64) -> Bool {

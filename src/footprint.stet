@@ -77,10 +77,30 @@ pub fn rasterize(beams: Beams) -> List<Patch> {
     sketch.mark_path(origin, end)
   }
 
-  for beam in beams.cut { sketch.mark_path(origin, beam.stop) }
+  spec whole = sketch
+  for done, beam in beams.cut {
+    invariant every cell: Cell { sketch.has(:hits, cell) == whole.has(:hits, cell) }
+    invariant every cell: Cell {
+      sketch.has_pass(cell)
+        == (whole.has_pass(cell)
+          or any i in 0..done { runs_through(origin, beams.cut[i].stop, cell.x, cell.y) })
+    }
+
+    sketch.mark_path(origin, beam.stop)
+  }
 
   // This comes last, so that no other beam can clear the cell again.
-  for beam in beams.cut { sketch.erase_pass(hit_cell(origin, beam.end)) }
+  spec drawn = sketch
+  for done, beam in beams.cut {
+    invariant every cell: Cell { sketch.has(:hits, cell) == whole.has(:hits, cell) }
+    invariant every cell: Cell {
+      sketch.has_pass(cell)
+        == (drawn.has_pass(cell)
+          and not any i in 0..done { ends_in(origin, beams.cut[i].end, cell.x, cell.y) })
+    }
+
+    sketch.erase_pass(hit_cell(origin, beam.end))
+  }
 
   patches_of(sketch)
 }

@@ -2,6 +2,8 @@
 import math { tau }
 import ./grid { Beams, CutBeam, Point, max_units, units_per_cell }
 
+part proofs/sensor
+
 // Where the range finder was. The heading is in radians, counterclockwise from the x axis.
 pub data Pose { x: F64, y: F64, heading: F64 }
 
@@ -94,11 +96,14 @@ fn within_a_turn(angle: F64) -> F64 {
   if angle.abs() <= tau { angle } else { angle.sin_full_range().atan2(angle.cos_full_range()) }
 }
 
+spec fn angle_of(pose: Pose, fan: Fan, beam: Int) -> F64 {
+  first_angle = within_a_turn(pose.heading) + within_a_turn(fan.first_angle)
+  first_angle + F64(beam) * within_a_turn(fan.angle_step)
+}
+
 // The point at some distance along one of a fan's beams, or none if that's off the grid.
 spec fn point_along(pose: Pose, fan: Fan, cell_size: F64, beam: Int, distance: F32) -> Point? {
-  first_angle = within_a_turn(pose.heading) + within_a_turn(fan.first_angle)
-  angle = first_angle + F64(beam) * within_a_turn(fan.angle_step)
-  range = F64(distance)
+  (angle, range) = (angle_of(pose, fan, beam), F64(distance))
   nearest_point(pose.x + range * angle.cos(), pose.y + range * angle.sin(), cell_size)
 }
 
@@ -118,6 +123,7 @@ pub spec fn has_return_at(pose: Pose, fan: Fan, cell_size: F64, end: Point) -> B
 
 // Whether one that came back from within the trusted range does.
 pub spec fn has_wall_at(pose: Pose, fan: Fan, cell_size: F64, end: Point) -> Bool {
+  opaque
   any beam, range in fan.ranges {
     fan.is_return(range)
       and range <= fan.trusted_range
@@ -127,6 +133,7 @@ pub spec fn has_wall_at(pose: Pose, fan: Fan, cell_size: F64, end: Point) -> Boo
 
 // Whether one that came back from beyond the trusted range is cut short like this.
 pub spec fn has_cut_beam(pose: Pose, fan: Fan, cell_size: F64, cut: CutBeam) -> Bool {
+  opaque
   any beam, range in fan.ranges {
     fan.is_return(range)
       and range > fan.trusted_range
@@ -188,7 +195,7 @@ pub fn aim(pose: Pose, fan: Fan, cell_size: F64) -> Beams fails BadScan {
     fail :bad_min_range
   }
 
-  var ends = List<Point>(), untrusted = List<(Int, Point)>()
+  var ends = List<Point>()
   ends.reserve(fan.ranges.size)
   for beam, range in fan.ranges {
     invariant every done in 0..beam {
@@ -197,21 +204,49 @@ pub fn aim(pose: Pose, fan: Fan, cell_size: F64) -> Beams fails BadScan {
 
     if fan.is_return(range) {
       end = on_grid(xs[beam], ys[beam]) else fail :beam_off_grid(beam)
-      if range <= fan.trusted_range { ends.push(end) } else { untrusted.push((beam, end)) }
+      if range <= fan.trusted_range { ends.push(end) }
     }
   }
 
   if not (fan.trusted_range > 0) { fail :bad_trusted_range }
-  Beams { origin, ends, cut: cut_short(pose, fan, cell_size, untrusted) }
+  Beams { origin, ends, cut: cut_short(pose, fan, cell_size, xs, ys) }
 }
 
-// Takes the number and the end of each return that's beyond the trusted range.
-fn cut_short(pose: Pose, fan: Fan, cell_size: F64, untrusted: [(Int, Point)]) -> List<CutBeam> {
-  if untrusted.is_empty() { return [] }
+// Cuts short each return that's beyond the trusted range. xs and ys are where the beams end.
+fn cut_short(pose: Pose, fan: Fan, cell_size: F64, xs: [F64], ys: [F64]) -> List<CutBeam> {
+  proved require is_drawable(pose, fan, cell_size)
+  proved require xs.size == fan.ranges.size and ys.size == fan.ranges.size
+  proved require every beam in 0..fan.ranges.size {
+    on_grid(xs[beam], ys[beam]) == end_of(pose, fan, cell_size, beam)
+  }
 
-  // Each stop is between the pose and its beam's end, which are both on the grid.
-  (xs, ys) = project(pose, fan, cell_size, List.filled(fan.ranges.size, fan.trusted_range))
-  untrusted.map(((beam, end)) => CutBeam { stop: on_grid(xs[beam], ys[beam]) else never, end })
+  claim every cut: CutBeam { result.has(cut) == has_cut_beam(pose, fan, cell_size, cut) }
+  claim result.size == fan.ranges.count(range => fan.is_return(range) and range > fan.trusted_range)
+
+  if fan.trusted_range >= fan.max_range { return [] }
+
+  (stop_xs, stop_ys) = project(pose, fan, cell_size, List.filled(xs.size, fan.trusted_range))
+  var cut = List<CutBeam>()
+  for beam, range in fan.ranges {
+    invariant every done in 0..beam {
+      if fan.is_return(fan.ranges[done])
+          and fan.ranges[done] > fan.trusted_range
+          and point_along(pose, fan, cell_size, done, fan.trusted_range) is some(stop)
+          and end_of(pose, fan, cell_size, done) is some(end) {
+        cut.has(CutBeam { stop, end })
+      }
+    }
+
+    if fan.is_return(range) and range > fan.trusted_range {
+      proof stops_on_grid(pose, fan, cell_size, beam)
+      cut.push(CutBeam {
+        stop: on_grid(stop_xs[beam], stop_ys[beam]) else never,
+        end: on_grid(xs[beam], ys[beam]) else never,
+      })
+    }
+  }
+
+  cut
 }
 
 // Works out the point at a distance along every beam, in units. It includes those with no return,

@@ -1,5 +1,45 @@
-// How the scans of a span add up.
+// What a scan marks, and how the scans of a span add up.
 part of rubblemap
+
+proof fn beams_mark_as_their_scan(beams: Beams, scan: Scan, cell_size: F64) {
+  spec (pose, fan) = (scan.pose, scan.fan)
+
+  require sensor.nearest_point(pose.x, pose.y, cell_size) == beams.origin
+  require every end: Point {
+    beams.ends.has(end) == has_wall_at(pose, fan, cell_size, end)
+  }
+
+  require every cut: CutBeam {
+    beams.cut.has(cut) == has_cut_beam(pose, fan, cell_size, cut)
+  }
+
+  claim every cell: Cell { mark_of(beams, cell) == scan.mark(cell_size, cell) } by {
+    prove beams.ends.any(end => ends_in(beams.origin, end, cell.x, cell.y)) == any end: Point {
+      has_wall_at(pose, fan, cell_size, end) and ends_in(beams.origin, end, cell.x, cell.y)
+    }
+
+    prove beams.ends.any(end => runs_through(beams.origin, end, cell.x, cell.y)) == any end: Point {
+      has_wall_at(pose, fan, cell_size, end) and runs_through(beams.origin, end, cell.x, cell.y)
+    }
+
+    prove beams.cut.any(cut => ends_in(beams.origin, cut.end, cell.x, cell.y)) == any cut: CutBeam {
+      has_cut_beam(pose, fan, cell_size, cut) and ends_in(beams.origin, cut.end, cell.x, cell.y)
+    }
+
+    prove beams.cut.any(cut => runs_through(beams.origin, cut.stop, cell.x, cell.y))
+      == any cut: CutBeam {
+        has_cut_beam(pose, fan, cell_size, cut)
+          and runs_through(beams.origin, cut.stop, cell.x, cell.y)
+      }
+  }
+}
+
+proof fn counts_in_its_span(scans: [Scan], cell_size: F64, span: Span, scan: Scan) {
+  require span.has(scan.fan.time), any other in scans { identical(other, scan) }
+  claim every mark: Mark, cell: Cell {
+    times_marked(scans, cell_size, span, mark, cell) >= Int(scan.mark(cell_size, cell) == mark)
+  }
+}
 
 proof fn one_more_scan(scans: [Scan], cell_size: F64, span: Span, done: Int) {
   require 0 <= done < scans.size
