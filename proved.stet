@@ -5,8 +5,9 @@
 import ./rubblemap {
   Cell, Fan, FloorMap, Pose, PresentState, Scan, ScanId, State, Thresholds, no_return,
 }
+import ./src/geometry { ends_in, runs_through }
 import ./src/grid { CutBeam, Point }
-import ./src/sensor { has_cut_beam, has_wall_at }
+import ./src/sensor { has_cut_beam, has_return_at, has_wall_at, nearest_point }
 
 spec fn have_same_counts(a: FloorMap, b: FloorMap) -> Bool {
   every cell: Cell { a.evidence(cell) == b.evidence(cell) }
@@ -65,6 +66,103 @@ pub fn add_with_one_lost_beam(
 
   _ = a.add(pose, fan)
   _ = b.add(pose, other)
+}
+
+// A reading beyond the trusted range draws no more of a wall than a lost beam would.
+pub fn add_with_one_far_reading(
+  edit a: FloorMap,
+  edit b: FloorMap,
+  pose: Pose,
+  fan: Fan,
+  beam: Size,
+) {
+  proved require identical(a, b) and beam < fan.ranges.size
+  proved require fan.ranges[beam] > fan.trusted_range
+  claim if succeeds {
+    every cell: Cell { a.evidence(cell).hits == b.evidence(cell).hits }
+  }
+
+  var other = copy fan
+  other.ranges[beam] = no_return
+  spec size = a.cell_size
+
+  prove every end: Point {
+    has_wall_at(pose, fan, size, end) == has_wall_at(pose, other, size, end)
+  }
+
+  _ = a.add(pose, fan)
+  _ = b.add(pose, other)
+}
+
+// Whether any of a scan's returns, trusted or not, ends in a cell.
+spec fn finds_wall_in(pose: Pose, fan: Fan, cell_size: F64, cell: Cell) -> Bool {
+  nearest_point(pose.x, pose.y, cell_size) is some(origin) and any end: Point {
+    has_return_at(pose, fan, cell_size, end) and ends_in(origin, end, cell.x, cell.y)
+  }
+}
+
+// Whether the whole beam of any of them runs through it.
+spec fn crosses(pose: Pose, fan: Fan, cell_size: F64, cell: Cell) -> Bool {
+  nearest_point(pose.x, pose.y, cell_size) is some(origin) and any end: Point {
+    has_return_at(pose, fan, cell_size, end) and runs_through(origin, end, cell.x, cell.y)
+  }
+}
+
+// Whatever its trusted range, a scan never clears a cell in which it found a wall.
+pub fn add_near_a_wall(edit map: FloorMap, pose: Pose, fan: Fan) {
+  claim every cell: Cell {
+    if finds_wall_in(pose, fan, map.cell_size, cell) {
+      map.evidence(cell).passes == (old map).evidence(cell).passes
+    }
+  }
+
+  proof sensor.returns_are_walls_or_cut(pose, fan, map.cell_size)
+  _ = map.add(pose, fan)
+}
+
+// With no trusted range given, every return draws its wall and clears all the way to it.
+pub fn add_with_no_trusted_range(edit map: FloorMap, pose: Pose, given: Fan) {
+  spec size = (old map).cell_size
+
+  claim if succeeds {
+    every cell: Cell {
+      is_hit = finds_wall_in(pose, given, size, cell)
+      is_passed = crosses(pose, given, size, cell) and not is_hit
+      map.evidence(cell).hits == (old map).evidence(cell).hits + Int(is_hit)
+        and map.evidence(cell).passes == (old map).evidence(cell).passes + Int(is_passed)
+    }
+  }
+
+  fan = without_trusted_range(given)
+  prove every end: Point {
+    has_wall_at(pose, fan, size, end) == has_return_at(pose, given, size, end)
+  }
+
+  prove every cut: CutBeam { not has_cut_beam(pose, fan, size, cut) }
+  _ = map.add(pose, fan)
+}
+
+fn without_trusted_range(fan: Fan) -> Fan {
+  Fan { first_angle, angle_step, min_range, max_range, ranges, time, .. } = fan
+  Fan { first_angle, angle_step, min_range, max_range, ranges, time }
+}
+
+// A trusted range never gets a bad scan accepted, and a valid one never gets a good scan refused.
+pub fn add_with_and_without_trust(
+  edit a: FloorMap,
+  edit b: FloorMap,
+  pose: Pose,
+  fan: Fan,
+) -> (Bool, Bool) {
+  proved require identical(a, b)
+  claim result.0 == (result.1 and fan.trusted_range > 0)
+
+  (is_accepted(edit a, pose, fan), is_accepted(edit b, pose, without_trusted_range(fan)))
+}
+
+fn is_accepted(edit map: FloorMap, pose: Pose, fan: Fan) -> Bool {
+  _ = map.add(pose, fan) catch _ { return false }
+  true
 }
 
 // One return that's too long gets its whole scan refused, wherever the robot is.

@@ -183,6 +183,11 @@ pub fn FloorMap.add(edit self, pose: Pose, take fan: Fan) -> ScanId fails BadSca
     fails :beam_too_long(beam)
   }
 
+  claim (fails :bad_trusted_range)
+    == (is_within_limits(pose, fan, @cell_size)
+      and too_long is none
+      and not (fan.trusted_range > 0))
+
   claim if succeeds {
     every cell: Cell {
       @evidence_apart_from(Scan { pose, fan }, cell) == (old self).counts(cell)
@@ -416,6 +421,8 @@ fn move_scans(
 
 fn patches_of(pose: Pose, fan: Fan, cell_size: F64) -> List<Patch> fails BadScan {
   claim succeeds == is_drawable(pose, fan, cell_size)
+  claim (fails :bad_trusted_range)
+    == (is_within_limits(pose, fan, cell_size) and not (fan.trusted_range > 0))
   claim if succeeds { are_marks_of(result, Scan { pose, fan }, cell_size) }
 
   beams = aim(pose, fan, cell_size)

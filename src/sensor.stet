@@ -160,6 +160,8 @@ pub spec fn is_within_limits(pose: Pose, fan: Fan, cell_size: F64) -> Bool {
 
 pub fn aim(pose: Pose, fan: Fan, cell_size: F64) -> Beams fails BadScan {
   claim succeeds == is_drawable(pose, fan, cell_size)
+  claim (fails :bad_trusted_range)
+    == (is_within_limits(pose, fan, cell_size) and not (fan.trusted_range > 0))
   claim if succeeds { nearest_point(pose.x, pose.y, cell_size) == result.origin }
   claim if succeeds {
     every end: Point {

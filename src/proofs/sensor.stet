@@ -54,3 +54,29 @@ proof fn stops_on_grid(pose: Pose, fan: Fan, cell_size: F64, beam: Int) {
   stops_on_axis(pose.x, fan.trusted_range, fan.ranges[beam], angle.cos(), cell_size)
   stops_on_axis(pose.y, fan.trusted_range, fan.ranges[beam], angle.sin(), cell_size)
 }
+
+// So no return of a drawable scan is left out.
+pub proof fn returns_are_walls_or_cut(pose: Pose, fan: Fan, cell_size: F64) {
+  claim if is_drawable(pose, fan, cell_size) {
+    every end: Point {
+      if has_return_at(pose, fan, cell_size, end) {
+        has_wall_at(pose, fan, cell_size, end)
+          or any cut: CutBeam { has_cut_beam(pose, fan, cell_size, cut) and cut.end == end }
+      }
+    }
+  }
+
+  if is_drawable(pose, fan, cell_size) {
+    prove every beam, range in fan.ranges {
+      if fan.is_return(range) and range > fan.trusted_range {
+        point_along(pose, fan, cell_size, beam, fan.trusted_range) is some(stop)
+          and end_of(pose, fan, cell_size, beam) is some(end)
+          and has_cut_beam(pose, fan, cell_size, CutBeam { stop, end })
+      }
+    } by {
+      if fan.is_return(range) and range > fan.trusted_range {
+        stops_on_grid(pose, fan, cell_size, beam)
+      }
+    }
+  }
+}
