@@ -60,6 +60,27 @@ A reading counts only if it's more than 0, at least the fan's `min_range`, and l
 
 To forgive the odd echo from dust, write `map.picture(thresholds: Thresholds { open_up_to: 5, blocked_from: 60 })`, in percent. NOTES.md has the finer points.
 
+## Trusting only the near walls
+
+A small error in heading puts a far wall in the wrong place: one degree moves it 17 cm at 10 meters. If long corridors show bands of disputed cells, and you can't correct the poses, give each fan a `trusted_range`, in the same unit as its readings. By default there's no limit.
+
+```stet
+var map = FloorMap.new(0.5)
+fan = Fan { first_angle: 0.0, angle_step: pi, max_range: 12.0, trusted_range: 1.5, ranges: [3.0, 1.0] }
+_ = map.add(Pose { x: 0.25, y: 0.25, heading: 0.0 }, fan)
+
+Console.print(map.picture().to_text())  // #.....
+```
+
+A reading up to and including the trusted range is drawn as usual. One beyond it draws no wall, and clears space only as far as the trusted range. Those passes count like any others. Lowering `max_range` instead would throw the whole beam away, and leave the middle of a wide room unseen.
+
+- **Choose about the distance at which your heading's error moves a wall by one cell.** That's the cell size divided by the error in radians, so about 3 meters for cells of 5 cm and one degree. In the demo's building, with headings off by about a degree, trusting 2 meters cuts the disputed cells from 6,600 to 560.
+- **A wall is only drawn once the robot has come that near it.** Until then the open floor just ends in unseen cells, so don't take those for a way through. Leave the limit off if your headings are good.
+- A scan doesn't clear the cell that an untrusted reading ends in, so a wall that's just out of range stays unseen, and isn't shown as open. Another scan's beams can still clear it.
+- A lost beam still clears nothing.
+- The trusted range has to be more than 0, and may be infinity. Otherwise `add` fails with `:bad_trusted_range`, if the scan has no other fault. It doesn't excuse a reading that's too long or ends off the grid.
+- A scan that you read, correct or withdraw keeps its `fan.trusted_range`, and its readings as you gave them.
+
 ## The floor as it is now
 
 `picture`, `state` and `evidence` count every scan alike, so after a collapse the old scans outvote the new ones. To see what changed, give each fan a `time`, mark a break at each aftershock, and ask for the present view.
@@ -125,7 +146,7 @@ The worst scan that the default allows has walls all over a circle of that radiu
 | 1,081 beams in a circle, all at the limit | 140 MB | 170 MB | 205 MB |
 | The worst, with 524,288 beams (test/large.stet) | 155 MB | 215 MB | 275 MB |
 
-That grows with the square of the limit. More beams reach hardly any more tiles, but each takes up to 36 bytes while its scan is drawn, and their number isn't limited.
+That grows with the square of the limit. More beams reach hardly any more tiles, but each takes up to 36 bytes while its scan is drawn, or about 75 if it's beyond the trusted range, and their number isn't limited.
 
 ## The demo
 
@@ -145,14 +166,15 @@ A beam is drawn as runs of bits, a row at a time (src/pen.stet). Each tile of 64
 
 For every map, after any series of calls:
 
-- **The counts.** A cell's hits are the number of scans now in the map that have a beam ending in it. Its passes are the number of the others that have a beam running through it. So one scan changes a cell at most once, and a hit wins.
+- **The counts.** A cell's hits are the number of scans now in the map that have a trusted beam ending in it. Its passes are the number that have no beam ending in it, and one running through it, where an untrusted beam only runs as far as the trusted range. So one scan changes a cell at most once, and a hit wins.
 - **Lost beams.** A reading is a return exactly when it's more than 0, at least `min_range`, and less than `max_range`. Any other draws no wall and clears no space.
+- **The trusted range.** A reading beyond it draws no wall, and clears no cell but those on the way to the point at that range. A scan never clears a cell that one of its returns ends in, trusted or not. With no trusted range given, every return is drawn in full. A valid one never changes whether a scan is accepted, and `add` fails with `:bad_trusted_range` exactly when it isn't more than 0 and the scan has no other fault.
 - **Withdrawing** a scan leaves exactly the counts that would exist without it, and **correcting** one gives the counts that the right pose would have given.
-- **Which cells a beam marks.** It hits the cell that it ends in, and clears just those that some length of it lies in, so none beyond its wall. src/geometry.stet says what that means at edges and corners.
-- **Refusals.** `add` and `correct` accept every scan whose pose and returns are on the grid, and whose angles, `min_range` and `max_range` are within the limits in NOTES.md, except that `add` refuses one with a return that's too long. They refuse all others. `correct` and `withdraw` also refuse an id that isn't in the map, and `withdraw` refuses nothing else. A refused call leaves the map exactly as it was.
+- **Which cells a beam marks.** A trusted beam hits the cell that it ends in, and clears just those that some length of it lies in, so none beyond its wall. src/geometry.stet says what that means at edges and corners.
+- **Refusals.** `add` and `correct` accept every scan whose pose and returns are on the grid, and whose angles, `min_range`, `max_range` and `trusted_range` are within the limits in NOTES.md, except that `add` refuses one with a return that's too long. They refuse all others. `correct` and `withdraw` also refuse an id that isn't in the map, and `withdraw` refuses nothing else. A refused call leaves the map exactly as it was.
 - **Long beams.** A return is too long exactly when its reading, divided by the cell size in floats, is more than the map's `max_beam_cells`. If the scan has no other fault, the failure names the first such beam. `correct` never refuses a scan for this.
 - **Names.** A map keeps the name and the `max_beam_cells` that it was made with. An id never reads, moves or withdraws a scan in a map of another name, and never equals an id that such a map gives out.
-- **Stored scans.** Each of those calls changes the stored pose and readings of its own scan and no other, and a map never gives out an id twice.
+- **Stored scans.** Each of those calls changes the stored pose and fan of its own scan and no other, and a map never gives out an id twice.
 - **States.** A cell's state follows from its counts and the thresholds. It's never open unless a scan in the map saw through it, and by default never if one hit it. It's never blocked or disputed unless one hit it, and it's unseen exactly when none did either. With no thresholds given, `state` and `picture` follow the table of states above.
 - **Pictures.** A picture's `at` and `states` have the state of each cell of its area in the right place, and `at` has nothing outside it. `picture` fails only if the area is over `max_cells`. `bounds` is the smallest area that holds every seen cell.
 - **Breaks.** They're listed in rising order. `mark_break` refuses just a break that's there, and `remove_break` just one that isn't, and then nothing changes. Otherwise they add or remove that one break, and leave the scans and their total counts alone. No other call changes the breaks, and `correct` keeps a scan's time.
@@ -162,20 +184,20 @@ For every map, after any series of calls:
 - **Positions.** `cell_at` returns the cell that holds a position, once that's rounded to a 256th of a cell, on every side of the origin.
 - **No crashes.** Every loop ends, and no index, sum or conversion can fail, apart from the checks that are listed last on this page.
 
-The claims are in rubblemap.stet, and proved.stet states SPEC.md's three rules again as laws about several calls, with more for beams that are too long, other floors' ids and the default settings. `stet prove --list-claims` lists them all.
+The claims are in rubblemap.stet, and proved.stet states SPEC.md's three rules again as laws about several calls, with more for the trusted range, beams that are too long, other floors' ids and the default settings. `stet prove --list-claims` lists them all.
 
 ### Where the proofs stop
 
-- A beam runs between two points that are worked out in floats, with a sine and a cosine, and rounded to a 256th of a cell. The claims use the same formula as the code, so they don't show that it's the right one, or how far it may be from the exact point.
+- A beam runs between two points that are worked out in floats, with a sine and a cosine, and rounded to a 256th of a cell. So is the point where it's cut short at the trusted range. The claims use the same formula as the code, so they don't show that it's the right one, or how far it may be from the exact point.
 - They end at a picture's `states`, and say nothing about what `to_text` and `to_png` write.
 - They say nothing about time or memory. A very large `max_beam_cells` or `max_cells` can use up either, and so can a huge number of beams, scans or breaks.
 
 ## What's only tested
 
-- That a beam ends where it pointed, to within a 256th of a cell, so that an ordinary scan is on the grid. This is tried with angles, positions and cells of every size, against a different formula.
+- That a beam ends where it pointed, and is cut short at the trusted range, to within a 256th of a cell, so that an ordinary scan is on the grid. This is tried with angles, positions and cells of every size, against a different formula.
 - That the geometry which the claims use is right. A slow model works out a beam's cells in another way, and counts the remaining scans from scratch.
 - That `to_text` and `to_png` show a picture's states, and that the PNG file is valid, even one of over 1 MiB.
-- Which failure a refused call gives, apart from a beam that's too long or a break, and which comes first if a scan has several faults. The messages are only tested too.
+- Which failure a refused call gives, apart from a beam that's too long, a bad trusted range or a break, and which comes first if a scan has several other faults. So it's only tested that the trusted range doesn't change which of those is reported. The messages are only tested too.
 - That after an hour's search with ten breaks, it takes under a tenth of a second to mark one 40 scans back, to remove it, or to get the present picture (test/breaks.stet).
 - The defaults of `min_range`, `time`, `name`, `max_beam_cells` and `max_cells`, and what `scan_count` and `tile_count` return.
 
