@@ -188,7 +188,7 @@ The claims are in rubblemap.stet, and proved.stet states SPEC.md's three rules a
 
 ### Where the proofs stop
 
-- A beam runs between two points that are worked out in floats, with a sine and a cosine, and rounded to a 256th of a cell. So is the point where it's cut short at the trusted range. The claims use the same formula as the code, so they don't show that it's the right one, or how far it may be from the exact point.
+- A beam runs between two points that are worked out in floats, with a sine and a cosine, and rounded to a 256th of a cell. The point where it's cut short at the trusted range is found in the same way. The claims use the same formula as the code, so they don't show that it's the right one, or how far it may be from the exact point.
 - They end at a picture's `states`, and say nothing about what `to_text` and `to_png` write.
 - They say nothing about time or memory. A very large `max_beam_cells` or `max_cells` can use up either, and so can a huge number of beams, scans or breaks.
 

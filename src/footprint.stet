@@ -79,7 +79,6 @@ pub fn rasterize(beams: Beams) -> List<Patch> {
 
   spec whole = sketch
   for done, beam in beams.cut {
-    invariant every cell: Cell { sketch.has(:hits, cell) == whole.has(:hits, cell) }
     invariant every cell: Cell {
       sketch.has_pass(cell)
         == (whole.has_pass(cell)

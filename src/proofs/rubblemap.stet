@@ -13,25 +13,7 @@ proof fn beams_mark_as_their_scan(beams: Beams, scan: Scan, cell_size: F64) {
     beams.cut.has(cut) == has_cut_beam(pose, fan, cell_size, cut)
   }
 
-  claim every cell: Cell { mark_of(beams, cell) == scan.mark(cell_size, cell) } by {
-    prove beams.ends.any(end => ends_in(beams.origin, end, cell.x, cell.y)) == any end: Point {
-      has_wall_at(pose, fan, cell_size, end) and ends_in(beams.origin, end, cell.x, cell.y)
-    }
-
-    prove beams.ends.any(end => runs_through(beams.origin, end, cell.x, cell.y)) == any end: Point {
-      has_wall_at(pose, fan, cell_size, end) and runs_through(beams.origin, end, cell.x, cell.y)
-    }
-
-    prove beams.cut.any(cut => ends_in(beams.origin, cut.end, cell.x, cell.y)) == any cut: CutBeam {
-      has_cut_beam(pose, fan, cell_size, cut) and ends_in(beams.origin, cut.end, cell.x, cell.y)
-    }
-
-    prove beams.cut.any(cut => runs_through(beams.origin, cut.stop, cell.x, cell.y))
-      == any cut: CutBeam {
-        has_cut_beam(pose, fan, cell_size, cut)
-          and runs_through(beams.origin, cut.stop, cell.x, cell.y)
-      }
-  }
+  claim every cell: Cell { mark_of(beams, cell) == scan.mark(cell_size, cell) }
 }
 
 proof fn counts_in_its_span(scans: [Scan], cell_size: F64, span: Span, scan: Scan) {
