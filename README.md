@@ -164,23 +164,23 @@ A beam is drawn as runs of bits, a row at a time (src/pen.stet). Each tile of 64
 
 ## What's proved
 
-For every map, after any series of calls:
+These hold for every map, after any series of calls. A *return* is a reading that counts, and it's *trusted* if it's within its fan's `trusted_range`. A scan *hits* a cell if a trusted return ends there.
 
-- **The counts.** A cell's hits are the number of scans now in the map that have a trusted beam ending in it. Its passes are the number that have no beam ending in it, and one running through it, where an untrusted beam only runs as far as the trusted range. So one scan changes a cell at most once, and a hit wins.
+- **The counts.** A cell's hits are the number of scans now in the map that hit it. Its passes are the number that have a return whose beam runs through it, and no return (trusted or not) that ends in it. So one scan changes a cell at most once, and a hit wins.
 - **Lost beams.** A reading is a return exactly when it's more than 0, at least `min_range`, and less than `max_range`. Any other draws no wall and clears no space.
-- **The trusted range.** A reading beyond it draws no wall, and clears no cell but those on the way to the point at that range. A scan never clears a cell that one of its returns ends in, trusted or not. With no trusted range given, every return is drawn in full. A valid one never changes whether a scan is accepted, and `add` fails with `:bad_trusted_range` exactly when it isn't more than 0 and the scan has no other fault.
+- **Which cells a beam marks.** A beam runs through just the cells that some length of it lies in, so a trusted one clears none beyond its wall. src/geometry.stet says what that means at edges and corners.
+- **The trusted range.** A return from beyond it draws no wall, and its beam runs only to the point where it's cut short. With no trusted range given, every return is drawn in full. A valid one never changes whether a scan is accepted. `add` fails with `:bad_trusted_range` exactly when it isn't more than 0 and the scan has no other fault.
 - **Withdrawing** a scan leaves exactly the counts that would exist without it, and **correcting** one gives the counts that the right pose would have given.
-- **Which cells a beam marks.** A trusted beam hits the cell that it ends in, and clears just those that some length of it lies in, so none beyond its wall. src/geometry.stet says what that means at edges and corners.
-- **Refusals.** `add` and `correct` accept every scan whose pose and returns are on the grid, and whose angles, `min_range`, `max_range` and `trusted_range` are within the limits in NOTES.md, except that `add` refuses one with a return that's too long. They refuse all others. `correct` and `withdraw` also refuse an id that isn't in the map, and `withdraw` refuses nothing else. A refused call leaves the map exactly as it was.
-- **Long beams.** A return is too long exactly when its reading, divided by the cell size in floats, is more than the map's `max_beam_cells`. If the scan has no other fault, the failure names the first such beam. `correct` never refuses a scan for this.
+- **Refusals.** `add` accepts a scan exactly when its pose and returns are on the grid, its angles and three range settings are within the limits in NOTES.md, and no return is too long. `correct` is the same, but never refuses a return as too long. It and `withdraw` refuse an id that isn't in the map, and `withdraw` refuses nothing else. A refused call leaves the map exactly as it was.
+- **Long beams.** A return is too long exactly when its reading, divided by the cell size in floats, is more than the map's `max_beam_cells`. If the scan has no other fault, the failure names the first such beam.
 - **Names.** A map keeps the name and the `max_beam_cells` that it was made with. An id never reads, moves or withdraws a scan in a map of another name, and never equals an id that such a map gives out.
-- **Stored scans.** Each of those calls changes the stored pose and fan of its own scan and no other, and a map never gives out an id twice.
-- **States.** A cell's state follows from its counts and the thresholds. It's never open unless a scan in the map saw through it, and by default never if one hit it. It's never blocked or disputed unless one hit it, and it's unseen exactly when none did either. With no thresholds given, `state` and `picture` follow the table of states above.
+- **Stored scans.** `add`, `correct` and `withdraw` change only their own scan, and `correct` changes only its pose. A map never gives out an id twice, though a copy of it may give out the same ones.
+- **States.** A cell's state follows from its counts and the thresholds, by default as in the first table of states. It's never open unless a scan in the map saw through it, and by default never if one hit it. It's never blocked or disputed unless one hit it, and it's unseen exactly when none did either.
 - **Pictures.** A picture's `at` and `states` have the state of each cell of its area in the right place, and `at` has nothing outside it. `picture` fails only if the area is over `max_cells`. `bounds` is the smallest area that holds every seen cell.
-- **Breaks.** They're listed in rising order. `mark_break` refuses just a break that's there, and `remove_break` just one that isn't, and then nothing changes. Otherwise they add or remove that one break, and leave the scans and their total counts alone. No other call changes the breaks, and `correct` keeps a scan's time.
+- **Breaks.** They're listed in rising order. `mark_break` adds one, and refuses only one that's already there. `remove_break` removes one, and refuses only one that isn't. Neither changes the scans or their total counts, and no other call changes the breaks.
 - **Periods.** A cell's counts in a period are those of the scans now in the map whose times are in it, and a scan at a break's time is after it. Its counts in all the periods add up to exactly its `evidence`.
-- **The present view** follows the rules and the table above, including their defaults. Two maps with the same cell size, scans and breaks show the same, whatever the order of their calls, and whatever was withdrawn or removed. The present picture's `at` and `states` have each cell's `present_state`, and it has the same area and fails in the same cases as `picture`.
-- **What it never shows.** A cell is never open or cleared unless a scan in the last period saw through it, and by default never if one in that period hit it. With the default thresholds, a cell that any scan hit is never open, cleared or unchecked with fewer than `enough_passes` in all. It's never fallen or cleared unless scans on the two sides of the last break disagree, and it's unseen exactly when its `state` is.
+- **The present view** follows the rules under "The floor as it is now", including their defaults. Two maps with the same cell size, scans and breaks show the same, whatever the order of their calls, and whatever was withdrawn or removed. The present picture has each cell's `present_state`, and it has the same area and fails in the same cases as `picture`.
+- **What the present view never shows.** A cell is never open or cleared unless a scan in the last period saw through it, and by default never if one in that period hit it. With the default thresholds, a cell that any scan in the map hit needs `enough_passes` passes in all before it can be open, cleared or unchecked. A cell is never fallen or cleared unless scans on the two sides of the last break disagree, and it's unseen exactly when its `state` is.
 - **Positions.** `cell_at` returns the cell that holds a position, once that's rounded to a 256th of a cell, on every side of the origin.
 - **No crashes.** Every loop ends, and no index, sum or conversion can fail, apart from the checks that are listed last on this page.
 
@@ -188,8 +188,9 @@ The claims are in rubblemap.stet, and proved.stet states SPEC.md's three rules a
 
 ### Where the proofs stop
 
-- A beam runs between two points that are worked out in floats, with a sine and a cosine, and rounded to a 256th of a cell. The point where it's cut short at the trusted range is found in the same way. The claims use the same formula as the code, so they don't show that it's the right one, or how far it may be from the exact point.
-- They end at a picture's `states`, and say nothing about what `to_text` and `to_png` write.
+- **A wall that's measured from beyond the trusted range isn't a hit, so no rule above keeps it from showing as open or cleared.** The scan that measured it doesn't clear its cell, but other scans can, however many measured it.
+- Where a beam ends, and where it's cut short, are only tested. Those points are worked out in floats, and rounded to a 256th of a cell. The claims use the same formula as the code, so they don't show that it's the right one.
+- The proofs end at a picture's `states`, and say nothing about what `to_text` and `to_png` write.
 - They say nothing about time or memory. A very large `max_beam_cells` or `max_cells` can use up either, and so can a huge number of beams, scans or breaks.
 
 ## What's only tested
