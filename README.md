@@ -101,6 +101,8 @@ Console.print(map.present_picture().to_text())  // ..X,,,#
 
 **A collapse with no break marked is still outvoted, even in the present view.** The map never marks a break by itself, so the slab may show as disputed, or with lenient thresholds as open. You can mark the break late, once you know of it, but only if the scans have times.
 
+**The poses on both sides of a break have to agree.** Readings can't tell a wall that moved from a pose that slipped, and an aftershock can cause either. If the poses on one side are off by even one cell, standing walls can show as cleared, and open floor as fallen. A slip looks like long, thin lines of cleared and fallen cells that follow the walls, often side by side, as if all the walls had shifted together. Don't take those cleared cells for a way through. Correcting the poses with `correct` mends it.
+
 A time is any Int, in any unit, and is 0 unless you give one. Scans and breaks may arrive in any order. A scan that you read or withdraw has its time in `fan.time`. Breaks split time into periods, and a scan at exactly a break's time is after it. The last period follows the last break, even if it has no scans yet.
 
 Each period that saw a cell gives it a verdict of open, blocked or disputed, from that period's counts and your thresholds. But one stray beam mustn't take a wall away. So if the verdict before was blocked or disputed, open becomes disputed unless the period has `enough_passes`, which is 3 by default. A cell is shown as the first of these that fits:

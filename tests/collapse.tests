@@ -67,6 +67,17 @@ test "the slab moves with its scan, and goes when that's withdrawn" {
   expect map.breaks() == [20] and now(map) == ",,,,,,#\n"
 }
 
+test "a pose that slips at a break seems to move a wall, until it's corrected" {
+  (x, slipped) = each((0.75, ",.o#   \n"), (-0.25, ".X#    \n"))
+  var map = FloorMap.new(0.5)
+  add_scans(edit map, 100, 1.0, 0)
+  map.mark_break(10)
+  ids = List.filled_by(3, _ => map.add(Pose { ..start, x }, one_reading(1.0, 20)))
+  expect now(map) == slipped
+  for id in ids { map.correct(id, start) }
+  expect now(map) == "..#    \n"
+}
+
 test "it takes enough passes to clear a wall" {
   var map = FloorMap.new(0.5)
   add_scans(edit map, 1, 1.0, -5)
