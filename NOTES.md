@@ -1,7 +1,7 @@
 # Notes
 
 ## Open questions
-- **Should a scan clear the cell that one of its untrusted readings ends in?** With cells of 0.5 and a trusted range of 1.5, a reading of 1.6 ends in the cell where the clearing stops. The ticket has no such case. As built, that scan leaves the cell alone, and gives `[...    ]`, not `[....   ]`. The ticket says that the beam "clears space as today", and today a scan never clears a cell where it found a wall. Otherwise a wall just out of range would show as open, and three scans that all measured it would show it as cleared, though no beam went through it (rules 7 and 12).
+None.
 
 ## Rules that must always hold
 1. One scan changes a cell at most once, however many of its beams reach that cell.
@@ -10,12 +10,12 @@
 4. A beam clears only the cells that it runs through, and nothing behind its wall.
 5. Withdrawing a scan restores exactly the counts that would exist without it, and correcting a pose gives the counts that the right pose would have given.
 6. A call that's refused leaves the map as it was.
-7. `picture` never shows a cell as open unless a beam went through it, and by default never if a scan found a wall there. The present view has rule 12 instead.
+7. `picture` never shows a cell as open unless a beam went through it, and by default never if a trusted reading found a wall there. That covers only trusted readings: a wall that's measured from beyond the trusted range can show as open, however many scans measured it. The present view has rule 12 instead.
 8. A reading below `min_range` never draws a wall or clears space.
 9. An id never reads, moves or withdraws a scan in a map of another name.
 10. A scan with a return that's too long is refused, and leaves the map exactly as it was.
 11. The present view depends only on the scans now in the map, their times, the breaks now marked and the settings asked for. It never depends on the order of calls, or on anything withdrawn or removed.
-12. The present view never shows a cell as open or cleared unless a scan in the last period saw through it, and by default never if one in that period hit it.
+12. The present view never shows a cell as open or cleared unless a scan in the last period saw through it, and by default never if a trusted reading in that period hit it.
 13. A cell's counts in all the periods add up to exactly its `evidence`.
 14. A reading beyond its scan's `trusted_range` never draws a wall, and nothing is cleared beyond that range, apart from rounding.
 15. A scan whose `trusted_range` isn't given draws every return in full.

@@ -529,7 +529,8 @@ pub fn FloorMap.state(self, cell: Cell, thresholds: Thresholds = Thresholds {}) 
 
   claim never panics
 
-  // Nobody is sent where no scan in the map has seen through, or by default where one found a wall.
+  // Nobody is sent where no scan in the map has seen through, or by default where a trusted reading
+  // found a wall.
   claim if result is :open { is_passed and (thresholds.open_up_to > 0 or not is_hit) }
 
   // A withdrawn scan leaves no wall behind, and nothing that was seen is hidden.
@@ -563,8 +564,8 @@ pub fn FloorMap.present_state(
   claim never panics
   claim result == present.shown_as(@history(cell), Settings { thresholds, enough_passes })
 
-  // Nobody is sent where no scan has seen through since the last break, or by default where one has
-  // found a wall since then.
+  // Nobody is sent where no scan has seen through since the last break, or by default where a
+  // trusted reading has found a wall since then.
   claim if result is :open | :cleared {
     passes_now > 0 and (thresholds.open_up_to > 0 or hits_now == 0)
   }

@@ -24,7 +24,7 @@ pub fn judge(evidence: Evidence, thresholds: Thresholds) -> State {
   claim (result is :blocked)
     == (scans > 0 and 100 * evidence.hits >= thresholds.blocked_from * scans)
 
-  // Nobody is sent where no beam has been, or by default where any scan found a wall.
+  // Nobody is sent where no beam has been, or by default where a trusted reading found a wall.
   claim if result is :open { evidence.passes > 0 }
   claim if result is :open and thresholds == Thresholds {} { evidence.hits == 0 }
 

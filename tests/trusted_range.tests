@@ -83,7 +83,7 @@ test "the passes of untrusted readings can show that a wall was cleared" {
   expect shown(map) == "[..?.   ]" and shown_now(map) == "[..o.   ]"
 }
 
-test "a wall that's just beyond the trusted range is never shown as open or cleared" {
+test "a scan doesn't clear a wall that it measured just beyond its trusted range" {
   expect shown(map_of(trusting(1.5, 1.6))) == "[...    ]"
   expect shown(map_of(trusting(2.9999, 3.0))) == "[...... ]"
 
@@ -91,6 +91,24 @@ test "a wall that's just beyond the trusted range is never shown as open or clea
   map.mark_break(10)
   for _ in 0..3 { _ = map.add(start, trusting(1.5, 1.6, time: 20)) }
   expect shown(map) == "[...#   ]" and shown_now(map) == "[...#   ]"
+}
+
+test "another scan can show that wall as open, however many measured it" {
+  var map = FloorMap.new(0.5)
+  for _ in 0..100 { _ = map.add(start, trusting(1.5, 1.6)) }
+  expect shown(map) == "[...    ]"
+  _ = map.add(start, trusting(1.5, 3.0))
+  expect shown(map) == "[....   ]"
+}
+
+// The wall's cell ends 1.75 from the robot.
+test "noise alone can show that wall as open or cleared" {
+  var map = map_of(one_reading(1.74, 0))
+  map.mark_break(10)
+  for _ in 0..100 { _ = map.add(start, trusting(1.5, 1.74, time: 20)) }
+  for _ in 0..3 { _ = map.add(start, trusting(1.5, 1.76, time: 20)) }
+  expect shown_now(map) == "[...o   ]"
+  expect shown(map_of(trusting(1.5, 1.76))) == "[....   ]"
 }
 
 test "a trusted range has to be more than 0" {
