@@ -75,7 +75,8 @@ Console.print(map.picture().to_text())  // #.....
 A reading up to and including the trusted range is drawn as usual. One beyond it draws no wall, and clears space only as far as the trusted range. Those passes count like any others. Lowering `max_range` instead would throw the whole beam away, and leave the middle of a wide room unseen.
 
 - **Choose about the distance at which your heading's error moves a wall by one cell.** That's the cell size divided by the error in radians, so about 3 meters for cells of 5 cm and one degree. In the demo's building, with headings off by about a degree, trusting 2 meters cuts the disputed cells from 6,600 to 560.
-- **A wall is only drawn once the robot has come that near it.** Until then the open floor just ends in unseen cells, so don't take those for a way through. Leave the limit off if your headings are good.
+- **A wall is only drawn once the robot has come that near it.** Until then, floor that's being seen for the first time just ends in unseen cells, so don't take those for a way through. Leave the limit off if your headings are good.
+- **Floor that was seen earlier stays open, even if a slab now lies on it beyond the trusted range.** With no break marked, that goes for both pictures. After a break, the present view shows that floor as unchecked, until the robot comes near enough.
 - **A wall that's just out of range can show as open or cleared, even from noise alone.** A scan doesn't clear the cell that one of its untrusted readings ends in, but it gives that cell no hit either. So if 100 scans measure the wall, and one more reads a little long and passes through its cell, the cell is open. The promise that by default a wall is never open covers only trusted readings.
 - A lost beam still clears nothing.
 - The trusted range has to be more than 0, and may be infinity. Otherwise `add` fails with `:bad_trusted_range`, if the scan has no other fault. It doesn't excuse a reading that's too long or ends off the grid.

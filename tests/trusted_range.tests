@@ -75,6 +75,14 @@ test "what's beyond the trusted range stays unchecked" {
   expect shown(map) == "[......#]" and shown_now(map) == "[....,,#]"
 }
 
+test "a slab beyond the trusted range leaves the floor open, or after a break unchecked" {
+  var map = map_of(one_reading(3.0, 0))
+  for _ in 0..100 { _ = map.add(start, trusting(1.5, 2.0, time: 20)) }
+  expect shown(map) == "[......#]" and shown_now(map) == "[......#]"
+  map.mark_break(10)
+  expect shown(map) == "[......#]" and shown_now(map) == "[....,,#]"
+}
+
 test "the passes of untrusted readings can show that a wall was cleared" {
   var map = FloorMap.new(0.5)
   map.mark_break(10)
