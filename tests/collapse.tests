@@ -78,6 +78,51 @@ test "a pose that slips at a break seems to move a wall, until it's corrected" {
   expect now(map) == "..#    \n"
 }
 
+test "an old echo from dust doesn't make a new slab look like an old wall" {
+  var map = FloorMap.new(0.5)
+  add_scans(edit map, 1000, 3.0, 0)
+  add_scans(edit map, 1, 1.0, 0)
+  map.mark_break(10)
+  expect now(map) == ",,?,,,#\n"
+  add_scans(edit map, 30, 1.0, 20)
+  expect now(map) == "..X,,,#\n" and map.picture(corridor).to_text() == "..?...#\n"
+  expect map.present_state(Cell { x: 2, y: 0 }) == :fallen
+  map.mark_break(30)
+  expect now(map) == ",,#,,,#\n"
+}
+
+test "hits are taken for dust up to 5%, and only with enough passes" {
+  var map = FloorMap.new(0.5)
+  ids = List.filled_by(19, _ => map.add(start, one_reading(3.0, 0)))
+  add_scans(edit map, 1, 1.0, 0)
+  map.mark_break(10)
+  add_scans(edit map, 1, 1.0, 20)
+  expect now(map) == "..X,,,#\n"
+  expect map.present_picture(corridor, enough_passes: 19).to_text() == "..X,,,#\n"
+  expect map.present_picture(corridor, enough_passes: 20).to_text() == "..#,,,#\n"
+  strict = Thresholds { open_up_to: 0, blocked_from: 5 }
+  expect map.present_picture(corridor, strict).to_text() == "..#,,,#\n"
+  _ = map.withdraw(ids[0])
+  expect now(map) == "..#,,,#\n"
+}
+
+test "dust is judged in the period that gave the verdict before" {
+  var map = FloorMap.new(0.5)
+  map.mark_break(10)
+  map.mark_break(20)
+  add_scans(edit map, 1, 1.0, 0)
+  add_scans(edit map, 2, 3.0, 10)
+  add_scans(edit map, 1, 1.0, 20)
+  expect now(map) == "..#,,,#\n"
+  add_scans(edit map, 17, 3.0, 10)
+  add_scans(edit map, 1, 1.0, 10)
+  expect now(map) == "..X,,,#\n"
+  map.mark_break(15)
+  expect now(map) == "..X,,,#\n"
+  map.remove_break(10)
+  expect now(map) == "..#,,,#\n"
+}
+
 test "it takes enough passes to clear a wall" {
   var map = FloorMap.new(0.5)
   add_scans(edit map, 1, 1.0, -5)
