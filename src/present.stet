@@ -34,6 +34,16 @@ pub spec fn verdicts(history: [Evidence], settings: Settings) -> [State] {
   before + [if is_doubted { State.disputed } else { own }]
 }
 
+// The counts that gave the latest verdict.
+pub spec fn last_seen(history: [Evidence]) -> Evidence? {
+  evidence = try history.last()
+  if evidence.hits + evidence.passes > 0 {
+    evidence
+  } else {
+    last_seen(history[..history.size - 1])
+  }
+}
+
 // The table in README.md, in which the first row that fits wins.
 pub spec fn shown_as(history: [Evidence], settings: Settings) -> PresentState {
   opaque
@@ -42,8 +52,16 @@ pub spec fn shown_as(history: [Evidence], settings: Settings) -> PresentState {
   latest = all.last() else return :unseen
   before = all.get(all.size - 2)
   is_from_last_period = history.last() is some(evidence) and evidence.hits + evidence.passes > 0
+  was_dusty = before == :disputed
+    and last_seen(history[..history.size - 1]) is some(earlier)
+    and 100 * earlier.hits <= 5 * (earlier.hits + earlier.passes)
+    and earlier.passes >= settings.enough_passes
+
   if latest is :open and not is_from_last_period { return :unchecked }
-  if is_from_last_period and latest is :blocked and before == :open { return :fallen }
+  if is_from_last_period and latest is :blocked and (before == :open or was_dusty) {
+    return :fallen
+  }
+
   if is_from_last_period and latest is :open and before == :blocked { return :cleared }
   if latest is :open { :open } else if latest is :blocked { :blocked } else { :disputed }
 }

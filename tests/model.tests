@@ -4,7 +4,7 @@ import rubblemap {
   Area, Cell, Evidence, Fan, FloorMap, Pose, PresentState, Scan, ScanId, State, Thresholds,
   no_return,
 }
-import ./helpers { seen }
+import ./helpers { ahead, in_cell, seen }
 import ./plain_beams { Pair, touched_by }
 
 const cell_size = 0.1
@@ -285,6 +285,11 @@ fn present_state_of(
   before = verdicts.get(verdicts.size - 2)
   if latest is :open and not is_recent { return :unchecked }
   if is_recent and latest is :blocked and before == :open { return :fallen }
+  if is_recent and latest is :blocked and before == :disputed {
+    Evidence { hits, passes } = periods.filter_map(counts => counts.get(cell))[verdicts.size - 2]
+    if 100.0 * F64(hits) / F64(hits + passes) <= 5.0 and passes >= enough { return :fallen }
+  }
+
   if is_recent and latest is :open and before == :blocked { return :cleared }
   PresentState.from_name(latest.name) else panic("each verdict can be shown")
 }
@@ -310,6 +315,46 @@ test "after any changes, the present view follows from the scans and breaks that
       expect map.present_state(cell, thresholds, enough) == expected
       for picture in pictures {
         expect picture.at(cell) == if picture.area.has(cell) { some(expected) } else { none }
+      }
+    }
+  }
+}
+
+// Often there's nothing, or just one kind, or the hits are on either side of 5%.
+fn random_evidence(edit rng: random.Rng) -> Evidence {
+  hits = [0, 0, 1, 1, 2][rng.below(5)]
+  passes = [0, 0, rng.below(4), rng.below(45), max(19 * hits - 1, 0), 19 * hits][rng.below(6)]
+  Evidence { hits, passes }
+}
+
+// The tests above have too few scans for a hit to be as rare as dust.
+test "the present view follows the rules however rare a cell's hits are" (
+  drawn: Thresholds,
+  seed: u32,
+) {
+  var rng = random.new(seed), map = FloorMap.new(1.0), periods = List<Map<Pair, Evidence>>()
+  cell = Cell { x: 2, y: 0 }
+  for time in 0..6 {
+    if time > 0 { map.mark_break(time) }
+    evidence = random_evidence(edit rng)
+    for scan in 0..evidence.hits + evidence.passes {
+      _ = map.add(in_cell(0, 0), Fan {
+        ..ahead([if scan < evidence.hits { 2.0 } else { 4.0 }]),
+        time,
+      })
+    }
+
+    periods.push(Map())
+    if evidence.hits + evidence.passes > 0 { periods[time][(2, 0)] = evidence }
+
+    near_dust = Thresholds { open_up_to: rng.below(5), blocked_from: 5 + rng.below(2) }
+    for thresholds in [drawn, Thresholds {}, near_dust] {
+      for enough in [0, 3, 19, 20, 39] {
+        expected = present_state_of(periods, (2, 0), thresholds, enough)
+        expect map.present_state(cell, thresholds, enough) == expected
+        picture =
+          map.present_picture(Area { low: cell, high: cell }, thresholds, enough_passes: enough)
+        expect picture.states == [expected]
       }
     }
   }

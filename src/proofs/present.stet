@@ -42,3 +42,41 @@ proof fn latest_follows_totals(history: [Evidence], settings: Settings) {
 
   if history.size > 0 { latest_follows_totals(history[..history.size - 1], settings) }
 }
+
+// Whether a cell has fallen, given the latest earlier period that saw it.
+pub proof fn fallen_follows_last_seen(history: [Evidence], period: Size, settings: Settings) {
+  spec last = history.size - 1
+
+  require period < last and history[period].hits + history[period].passes > 0
+  require every later in period + 1..last { history[later].hits + history[later].passes == 0 }
+
+  spec (earlier, thresholds) = (history[period], settings.thresholds)
+  spec is_clear = earlier.passes >= 19 * earlier.hits
+  spec is_fallen = shown_as(history, settings) is :fallen
+
+  claim if is_clear and earlier.passes >= settings.enough_passes and thresholds.blocked_from > 5 {
+    is_fallen == (judge(history[last], thresholds) is :blocked)
+  }
+
+  claim if not is_clear and is_fallen { judge(earlier, thresholds) is :open }
+
+  unseen_periods_are_skipped(history[..last], period, settings)
+}
+
+proof fn unseen_periods_are_skipped(history: [Evidence], period: Size, settings: Settings) {
+  require period < history.size and history[period].hits + history[period].passes > 0
+  require every later in period + 1..history.size {
+    history[later].hits + history[later].passes == 0
+  }
+
+  spec own = judge(history[period], settings.thresholds)
+  spec latest = verdicts(history, settings).last()
+
+  claim last_seen(history) == history[period]
+  claim latest == own
+    or (latest == :disputed and own is :open and history[period].passes < settings.enough_passes)
+
+  if period < history.size - 1 {
+    unseen_periods_are_skipped(history[..history.size - 1], period, settings)
+  }
+}
