@@ -19,6 +19,7 @@ None.
 13. A cell's counts in all the periods add up to exactly its `evidence`.
 14. A reading beyond its scan's `trusted_range` never draws a wall, and nothing is cleared beyond that range, apart from rounding.
 15. A scan whose `trusted_range` isn't given draws every return in full.
+16. A cell is never fallen unless a scan since the last break hit it, and an earlier one saw through it.
 
 ## Other rules
 - A reading is a return exactly when it's more than 0, at least `min_range` (0 by default), and less than `max_range`. No other reading gets its scan refused, even one below a valid `min_range` that would end off the grid.
@@ -43,4 +44,5 @@ None.
 - Any Int can be a break. A scan at exactly a break's time is after it, and the last period follows the last break even if it holds no scans. A break stays when its scans are withdrawn. Marking one that's there fails with `:already_marked(time)`, and removing one that isn't with `:not_marked(time)`.
 - A period that didn't see a cell gives it no verdict. So "the verdict before" is that of the latest earlier period that did, however long ago.
 - After a verdict of blocked or disputed, open becomes disputed unless that one period has `enough_passes` (from 0 to 2^56, and 3 by default). That disputed is then the verdict before the next, and passes aren't added up across periods. An `enough_passes` of 0 acts as 1 does.
+- A verdict that's disputed for want of passes is never taken for dust, so a wall that's found there next is blocked, not fallen. Nor is a verdict of blocked, even if the thresholds give it for 5% or less.
 - The present picture's default area is `bounds()`, which covers every period. Its PNG has four bits a pixel, and `picture`'s has two.

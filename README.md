@@ -112,11 +112,13 @@ Each period that saw a cell gives it a verdict of open, blocked or disputed, fro
 |-|-|-|-|
 | unseen | It has no verdict. | a space | gray |
 | unchecked | Its latest verdict is open, but isn't from the last period. | `,` | blue |
-| fallen | The last period's verdict is blocked, and the one before was open. | `X` | magenta |
+| fallen | The last period's verdict is blocked, and the one before was open, or disputed only by dust. | `X` | magenta |
 | cleared | The last period's verdict is open, and the one before was blocked. | `o` | green |
 | open, blocked, disputed | That's its latest verdict. | `.` `#` `?` | white, black, orange |
 
-So fallen and cleared only last until the next break. `present_picture` takes an area, `thresholds` and `max_cells` as `picture` does, and then `enough_passes`. What it returns has `at(cell)`, `states`, `to_text()` and `to_png()` too.
+A verdict counts as *disputed only by dust* if, in the period that gave it, at most 5% of the scans that saw the cell hit it, and there were `enough_passes`. The 5% is the same whatever your thresholds. Dust can't always be told from a wall, so **in thicker dust a new slab shows only as blocked,** like an old wall.
+
+Fallen and cleared only last until the next break. `present_picture` takes an area, `thresholds` and `max_cells` as `picture` does, and then `enough_passes`. What it returns has `at(cell)`, `states`, `to_text()` and `to_png()` too.
 
 ### What breaks cost
 
@@ -184,6 +186,7 @@ These hold for every map, after any series of calls. A *return* is a reading tha
 - **Periods.** A cell's counts in a period are those of the scans now in the map whose times are in it, and a scan at a break's time is after it. Its counts in all the periods add up to exactly its `evidence`.
 - **The present view** follows the rules under "The floor as it is now", including their defaults. Two maps with the same cell size, scans and breaks show the same, whatever the order of their calls, and whatever was withdrawn or removed. The present picture has each cell's `present_state`, and it has the same area and fails in the same cases as `picture`.
 - **What the present view never shows.** A cell is never open or cleared unless a scan in the last period saw through it, and by default never if one in that period hit it. With the default thresholds, a cell that any scan in the map hit needs `enough_passes` passes in all before it can be open, cleared or unchecked. A cell is never fallen or cleared unless scans on the two sides of the last break disagree, and it's unseen exactly when its `state` is.
+- **New walls and old.** Take the latest period before the last break that saw a cell. If at most 5% of its scans that saw the cell hit it, it had `enough_passes`, and `blocked_from` is over 5, the cell is fallen exactly when the last period's verdict is blocked. If more than 5% hit it, the cell is never fallen, unless your thresholds call that share open.
 - **Positions.** `cell_at` returns the cell that holds a position, once that's rounded to a 256th of a cell, on every side of the origin.
 - **No crashes.** Every loop ends, and no index, sum or conversion can fail, apart from the checks that are listed last on this page.
 

@@ -73,17 +73,24 @@ fn verdict(before: State, evidence: Evidence, settings: Settings) -> State {
   if state is :open and is_stray { :disputed } else { state }
 }
 
-// `now` is the last period's verdict, and `before` is the latest of the others.
-table show(before: State, now: State) -> PresentState {
-  :unseen   | :unseen   => :unseen
-  :open     | :unseen   => :unchecked
-  :blocked  | :unseen   => :blocked
-  :disputed | :unseen   => :disputed
-  :open     | :blocked  => :fallen
-  :blocked  | :open     => :cleared
-  _         | :open     => :open
-  _         | :blocked  => :blocked
-  _         | :disputed => :disputed
+// Whether a period's hits were rare enough to be echoes from dust, which is 5% at most.
+fn is_dust(evidence: Evidence, settings: Settings) -> Bool {
+  19 * evidence.hits <= evidence.passes and evidence.passes >= settings.enough_passes
+}
+
+// `now` is the last period's verdict, and `before` is the latest of the others. `was_dust` is about
+// the period that gave `before`.
+table show(before: State, was_dust: Bool, now: State) -> PresentState {
+  :unseen   | _    | :unseen   => :unseen
+  :open     | _    | :unseen   => :unchecked
+  :blocked  | _    | :unseen   => :blocked
+  :disputed | _    | :unseen   => :disputed
+  :open     | _    | :blocked  => :fallen
+  :disputed | true | :blocked  => :fallen
+  :blocked  | _    | :open     => :cleared
+  _         | _    | :open     => :open
+  _         | _    | :blocked  => :blocked
+  _         | _    | :disputed => :disputed
 }
 
 pub fn state(periods: Periods, whole: Tiles, cell: Cell, settings: Settings) -> PresentState {
@@ -93,16 +100,21 @@ pub fn state(periods: Periods, whole: Tiles, cell: Cell, settings: Settings) -> 
   claim never panics
   claim result == shown_as(history, settings)
 
-  var before = State.unseen
+  var before = State.unseen, earlier = Evidence { hits: 0, passes: 0 }
   for period in 0..periods.last() {
     invariant before == (verdicts(history[..period], settings).last() else State.unseen)
+    invariant before is :unseen or earlier == last_seen(history[..period])
 
     prove history[..period + 1][..period] == history[..period]
-    next = verdict(before, periods.tiles(whole, period).evidence(cell), settings)
-    if next is not :unseen { before = next }
+    evidence = periods.tiles(whole, period).evidence(cell)
+    next = verdict(before, evidence, settings)
+    if next is :unseen { continue }
+    before = next
+    earlier = evidence
   }
 
-  show(before, verdict(before, periods.tiles(whole, periods.last()).evidence(cell), settings))
+  now = verdict(before, periods.tiles(whole, periods.last()).evidence(cell), settings)
+  show(before, is_dust(earlier, settings), now)
 }
 
 // Only a cell with both kinds of evidence needs its periods read, and most are far from any wall.
