@@ -3,7 +3,7 @@
 //
 // This file is only here for its proofs, and the package's users can't import it.
 import ./rubblemap {
-  Cell, Fan, FloorMap, Pose, PresentState, Scan, ScanId, State, Thresholds, no_return,
+  Area, Cell, Fan, FloorMap, Pose, PresentState, Scan, ScanId, State, Thresholds, no_return,
 }
 import ./src/geometry { ends_in, runs_through }
 import ./src/grid { CutBeam, Point }
@@ -280,4 +280,22 @@ pub fn show_present_by_default(map: FloorMap, cell: Cell) -> (PresentState, Pres
   claim if succeeds { (result.1 else PresentState.unseen) == result.0 }
 
   (map.present_state(cell), map.present_picture().at(cell))
+}
+
+// No numbers or cells from input can end the caller's program, all the way to the saved pictures.
+pub fn draw_from_input(
+  map: FloorMap,
+  open_up_to: Int,
+  blocked_from: Int,
+  a: Cell,
+  b: Cell,
+) -> (List<u8>, List<u8>) {
+  spec cells = ((Int(a.x) - b.x).abs() + 1) * ((Int(a.y) - b.y).abs() + 1)
+
+  claim never panics
+  claim succeeds == (0 <= open_up_to < blocked_from <= 100 and cells <= 1 << 30)
+
+  thresholds = Thresholds { open_up_to, blocked_from }
+  area = Area { low: a, high: b }
+  (map.picture(area, thresholds).to_png(), map.present_picture(area, thresholds).to_png())
 }
