@@ -20,6 +20,7 @@ None.
 14. A reading beyond its scan's `trusted_range` never draws a wall, and nothing is cleared beyond that range, apart from rounding.
 15. A scan whose `trusted_range` isn't given draws every return in full.
 16. A cell is never fallen unless a scan since the last break hit it, and an earlier one saw through it.
+17. No numbers given to `Thresholds.new`, and no cells given to `Area.between`, can end the caller's program.
 
 ## Other rules
 - A reading is a return exactly when it's more than 0, at least `min_range` (0 by default), and less than `max_range`. No other reading gets its scan refused, even one below a valid `min_range` that would end off the grid.

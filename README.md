@@ -60,6 +60,22 @@ A reading counts only if it's more than 0, at least the fan's `min_range`, and l
 
 To forgive the odd echo from dust, write `map.picture(thresholds: Thresholds { open_up_to: 5, blocked_from: 60 })`, in percent. NOTES.md has the finer points.
 
+## Settings that come from input
+
+`Thresholds { … }` and `Area { … }` panic if they aren't valid, which ends your program and loses its map. So for anything that a person typed, use `Thresholds.new` and `Area.between`.
+
+```stet
+fn show(map: FloorMap, open_up_to: Int, blocked_from: Int, a: Cell, b: Cell) -> Text {
+  thresholds = Thresholds.new(open_up_to, blocked_from) catch e { return "{e}" }
+  picture = map.picture(Area.between(a, b), thresholds) catch e { return "{e}" }
+  picture.to_text()
+}
+```
+
+- `Thresholds.new` takes any two Ints. It fails with `BadThresholds` unless both are from 0 to 100 and the first is less than the second, and its message says so.
+- `Area.between` makes the smallest area that holds two cells, in either order, and never fails. Its picture may still fail with `TooLarge`.
+- A cell's `x` and `y` are i32s, and `enough_passes`, `max_cells` and `max_beam_cells` are Sizes. Convert a number from input with `i32.of(n)` or `Size.of(n)`, which return none if it's out of range.
+
 ## Trusting only the near walls
 
 A small error in heading puts a far wall in the wrong place: one degree moves it 17 cm at 10 meters. If long corridors show bands of disputed cells, and you can't correct the poses, give each fan a `trusted_range`, in the same unit as its readings. By default there's no limit.
@@ -188,9 +204,10 @@ These hold for every map, after any series of calls. A *return* is a reading tha
 - **What the present view never shows.** A cell is never open or cleared unless a scan in the last period saw through it, and by default never if one in that period hit it. With the default thresholds, a cell that any scan in the map hit needs `enough_passes` passes in all before it can be open, cleared or unchecked. A cell is never fallen or cleared unless scans on the two sides of the last break disagree, and it's unseen exactly when its `state` is.
 - **New walls and old.** Take the latest period before the last break that saw a cell. If at most 5% of its scans that saw the cell hit it, it had `enough_passes`, and `blocked_from` is over 5, the cell is fallen exactly when the last period's verdict is blocked. If more than 5% hit it, the cell is never fallen, unless your thresholds call that share open.
 - **Positions.** `cell_at` returns the cell that holds a position, once that's rounded to a 256th of a cell, on every side of the origin.
+- **Settings from input.** `Thresholds.new` accepts exactly the numbers from 0 to 100 of which the first is less than the second, and keeps them as given. `Area.between` returns the smallest area that holds both cells. Neither can panic, and with the default `max_cells`, nor can making either picture from what they return, or its PNG file.
 - **No crashes.** Every loop ends, and no index, sum or conversion can fail, apart from the checks that are listed last on this page.
 
-The claims are in rubblemap.stet, and proved.stet states SPEC.md's three rules again as laws about several calls, with more for the trusted range, beams that are too long, other floors' ids and the default settings. `stet prove --list-claims` lists them all.
+The claims are in rubblemap.stet, and proved.stet states SPEC.md's three rules again as laws about several calls, with more for the trusted range, beams that are too long, other floors' ids, the default settings and settings from input. `stet prove --list-claims` lists them all.
 
 ### Where the proofs stop
 
@@ -214,4 +231,4 @@ Each of these panics.
 
 - `add` would overflow its count of ids after 2^63 scans. That's the one unproved guard that `stet add` reports.
 - `to_png` needs a picture with fewer than 2^31 cells on each side, as PNG does. Only a raised `max_cells` allows a larger one.
-- An `Area` can't have `low` beyond `high`, and `Thresholds` need percentages with `open_up_to` below `blocked_from`.
+- `Area { … }` can't have `low` beyond `high`, and `Thresholds { … }` needs percentages with `open_up_to` below `blocked_from`. A Size has to be from 0 to 2^56. "Settings that come from input" has ways that don't panic.

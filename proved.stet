@@ -295,7 +295,7 @@ pub fn draw_from_input(
   claim never panics
   claim succeeds == (0 <= open_up_to < blocked_from <= 100 and cells <= 1 << 30)
 
-  thresholds = Thresholds { open_up_to, blocked_from }
-  area = Area { low: a, high: b }
+  thresholds = Thresholds.new(open_up_to, blocked_from)
+  area = Area.between(a, b)
   (map.picture(area, thresholds).to_png(), map.present_picture(area, thresholds).to_png())
 }

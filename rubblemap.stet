@@ -30,6 +30,7 @@ pub type State = states.State
 pub type PresentState = present.PresentState
 pub type Percent = states.Percent
 pub type Thresholds = states.Thresholds
+pub type BadThresholds = states.BadThresholds
 pub type Area = picture.Area
 pub type Picture = picture.Picture
 pub type PresentPicture = picture.PresentPicture

@@ -11,6 +11,17 @@ part present_picture, proofs/picture
 // A rectangle of cells, which includes both its lower left corner and its upper right.
 pub data Area { low: Cell, high: Cell } where low.x <= high.x and low.y <= high.y
 
+// Returns the smallest area that holds both cells. Use this for cells that come from input, since
+// `Area { … }` panics if its corners are swapped.
+pub fn Area.between(a: Cell, b: Cell) -> Area {
+  claim never panics
+  claim result.has(a) and result.has(b)
+  claim result.width() == (Int(a.x) - b.x).abs() + 1
+  claim result.height() == (Int(a.y) - b.y).abs() + 1
+
+  around(Area { low: a, high: a }, Area { low: b, high: b })
+}
+
 pub fn Area.width(self) -> Size { Int(@high.x) - @low.x + 1 }
 
 pub fn Area.height(self) -> Size { Int(@high.y) - @low.y + 1 }

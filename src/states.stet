@@ -16,6 +16,26 @@ pub type Percent = Int where 0 <= it <= 100
 pub data Thresholds { open_up_to: Percent = 0, blocked_from: Percent = 50 }
   where open_up_to < blocked_from
 
+pub data BadThresholds {}
+
+BadThresholds is Shown {
+  fn text(self) -> Text {
+    "both thresholds have to be from 0 to 100, and the first has to be less than the second"
+  }
+}
+
+// Use this for numbers that come from input. It fails where `Thresholds { … }` would panic.
+pub fn Thresholds.new(open_up_to: Int, blocked_from: Int) -> Thresholds fails BadThresholds {
+  claim never panics
+  claim succeeds == (0 <= open_up_to < blocked_from <= 100)
+  claim if succeeds {
+    result.open_up_to == open_up_to and result.blocked_from == blocked_from
+  }
+
+  if not (0 <= open_up_to < blocked_from <= 100) { fail BadThresholds {} }
+  Thresholds { open_up_to, blocked_from }
+}
+
 pub fn judge(evidence: Evidence, thresholds: Thresholds) -> State {
   spec scans = evidence.hits + evidence.passes
 
