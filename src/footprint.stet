@@ -116,6 +116,7 @@ inline fn Sketch.mark_path(edit self, origin: Point, end: Point) {
       runs_through(swapped(origin), swapped(end), cell.y, cell.x)
         == runs_through(origin, end, cell.x, cell.y)
     } by {
+      // Swapping x and y doesn't change which cells a beam runs through.
       geometry.is_symmetric(origin, end, cell.x, cell.y)
     }
 

@@ -40,6 +40,7 @@ pub inline fn Pen.new(a: Point, b: Point) -> Pen {
   prove every column: i32, row: i32 {
     line.has(column, mirrored(row, mirror)) == runs_through(a, b, column, row)
   } by {
+    // A beam runs through the same cells from either end.
     geometry.is_symmetric(a, b, column, row)
     line_has_its_cells(line, column, mirrored(row, mirror))
   }
@@ -47,7 +48,6 @@ pub inline fn Pen.new(a: Point, b: Point) -> Pen {
   row = bottom >> unit_bits
   exit = first_exit(left.x, bottom, right.x - left.x, max(top - bottom, 1))
   proof exit_is_unique(line, row, exit.column, exit.remainder)
-  proof if row < line.last_row() { exits_are_in_order(line, row) }
   Pen {
     column: left.x >> unit_bits,
     row,

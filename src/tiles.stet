@@ -116,7 +116,6 @@ pub fn Tiles.remove(edit self, patches: [Patch]) {
         == (old self).count(mark, cell) - times_put(patches[..done], mark, cell)
     }
 
-    proof one_more_patch(patches, done)
     @remove_patch(patch)
   }
 }

@@ -149,9 +149,6 @@ proof fn exit_moves_by_steps(line: Line, exit: Exit, row: Int) {
   prove line.scaled_exit(row + 1) == line.scaled_exit(row) + units_per_cell * line.width()
   prove exit.column_step * line.scale() + exit.remainder_step == units_per_cell * line.width()
   prove 0 <= exit.remainder_step < exit.denominator
-  if sum >= exit.denominator {
-    exit_is_unique(line, row + 1, exit.column + exit.column_step + 1, sum - exit.denominator)
-  }
 }
 
 // Whether a bitmap has gained just the line's cells from one place up to another, and those are all
