@@ -1,11 +1,8 @@
 import math { pi }
 import random
+import /tests/helpers { quarter_turns }
 
 const at_origin = Pose { x: 0.0, y: 0.0, heading: 0.0 }
-
-fn quarter_turns(take ranges: List<F32>) -> Fan {
-  Fan { first_angle: 0.0, angle_step: pi / 2.0, max_range: 30.0, ranges }
-}
 
 test "beams turn counterclockwise from the heading" {
   pose = Pose { x: 1.0, y: -2.0, heading: pi / 2.0 }
@@ -15,7 +12,7 @@ test "beams turn counterclockwise from the heading" {
 }
 
 test "a beam with no return is left out, and the next keeps its own direction" {
-  lost: F32 = each(no_return, -no_return, F32.nan(), 0.0, -0.0, -1.0, 30.0, 31.0)
+  lost: F32 = each(no_return, -no_return, F32.nan(), 0.0, -0.0, -1.0, 12.0, 13.0)
   expect aim(at_origin, quarter_turns([lost, 1.0]), 1.0).ends == [Point { x: 0, y: 256 }]
 }
 

@@ -1,7 +1,5 @@
-import rubblemap { BadBreak, Cell, Evidence, FloorMap, Pose }
-import ./helpers { one_reading, start }
-
-const slab = Cell { x: 2, y: 0 }
+import rubblemap { BadBreak, Evidence, FloorMap, Pose }
+import ./helpers { one_reading, slab, start }
 
 test "breaks are listed in rising order, and each can be there only once" {
   var map = FloorMap.new(0.5)

@@ -1,6 +1,6 @@
 // Settings that come from input, and so may be anything.
 import rubblemap { Area, BadThresholds, Cell, FloorMap, Thresholds, TooLarge }
-import ./helpers { one_reading, start }
+import ./helpers { add_scans, message_of, one_reading, start }
 
 fn cell(x: i32, y: i32) -> Cell { Cell { x, y } }
 
@@ -21,15 +21,13 @@ test is_accepted {
 }
 
 test "thresholds that are refused state the rule" {
-  var told = ""
-  _ = Thresholds.new(50, 50) catch e { told = "{e}" }
-  expect told
+  expect message_of(() => Thresholds.new(50, 50))
     == "both thresholds have to be from 0 to 100, and the first has to be less than the second"
 }
 
 test "thresholds that are accepted work as any others do" {
   var map = FloorMap.new(0.5)
-  for _ in 0..30 { _ = map.add(start, one_reading(3.0, 0)) }
+  add_scans(edit map, 30, one_reading(3.0, 0))
   _ = map.add(start, one_reading(1.0, 0))
   expect map.picture(thresholds: Thresholds.new(5, 60)).to_text() == "......#\n"
 }
@@ -50,9 +48,6 @@ test "the farthest corners make an area, whose pictures are refused" {
   (map, area) = (FloorMap.new(0.5), Area.between(a, b))
   expect area == Area { low: cell(least, least), high: cell(most, most) }
   expect map.present_picture(area) fails TooLarge { .. }
-
-  var told = ""
-  _ = map.picture(area) catch e { told = "{e}" }
-  expect told
+  expect message_of(() => map.picture(area))
     == "a picture of 4294967296 by 4294967296 cells is over max_cells, which is 1073741824"
 }

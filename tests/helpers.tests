@@ -1,5 +1,6 @@
+// Poses, fans and ways to look at a map, for all the tests.
 import math { pi }
-import rubblemap { Cell, Fan, FloorMap, Pose }
+import rubblemap { Area, Cell, Fan, FloorMap, Pose }
 
 // The middle of a cell, on a map whose cells are 1 wide, facing along the x axis.
 pub fn in_cell(x: Int, y: Int) -> Pose { Pose { x: F64(x) + 0.5, y: F64(y) + 0.5, heading: 0.0 } }
@@ -20,6 +21,34 @@ pub fn quarter_turns(take ranges: List<F32>) -> Fan {
   Fan { first_angle: 0.0, angle_step: pi / 2.0, max_range: 12.0, ranges }
 }
 
+pub fn one_reading(range: F32, time: Int) -> Fan { Fan { ..quarter_turns([range]), time } }
+
+pub fn add_scans(edit map: FloorMap, count: Size, fan: Fan, pose: Pose = start) {
+  for _ in 0..count { _ = map.add(pose, fan) }
+}
+
+// From `start`, a reading of 3.0 runs the length of the corridor, and one of 1.0 hits the slab.
+pub const corridor = Area { low: Cell { x: 0, y: 0 }, high: Cell { x: 6, y: 0 } }
+pub const slab = Cell { x: 2, y: 0 }
+
+// The corridor in the ordinary picture. It's between brackets, so that its spaces show.
+pub fn shown(map: FloorMap) -> Text { in_brackets(map.picture(corridor).to_text()) }
+
+// The same for the present picture.
+pub fn shown_now(map: FloorMap) -> Text { in_brackets(map.present_picture(corridor).to_text()) }
+
+// Puts each line of a picture's text between brackets.
+pub fn in_brackets(text: Str) -> Text {
+  expect text.ends_with("\n")
+  text.lines().map(line => "[{line}]").join("")
+}
+
+// Makes a call, and returns its failure's message, or none if it succeeded.
+pub fn message_of<T, E: Shown>(call: fn() -> T fails E) -> Text? {
+  _ = call() catch e { return "{e}" }
+  none
+}
+
 // The hits and passes of the first few cells along the x axis.
 pub fn first_cells(map: FloorMap, count: Size) -> List<(Int, Int)> {
   List.filled_by(count, x => {
@@ -27,8 +56,6 @@ pub fn first_cells(map: FloorMap, count: Size) -> List<(Int, Int)> {
     (evidence.hits, evidence.passes)
   })
 }
-
-pub fn one_reading(range: F32, time: Int) -> Fan { Fan { ..quarter_turns([range]), time } }
 
 // The x, y, hits and passes of each cell that's been seen.
 pub fn seen(map: FloorMap) -> List<(Int, Int, Int, Int)> {

@@ -4,7 +4,7 @@ import rubblemap {
   Area, Cell, Evidence, Fan, FloorMap, Pose, PresentState, Scan, ScanId, State, Thresholds,
   no_return,
 }
-import ./helpers { ahead, in_cell, seen }
+import ./helpers { add_scans, ahead, in_cell, seen }
 import ./plain_beams { Pair, touched_by }
 
 const cell_size = 0.1
@@ -337,12 +337,8 @@ test "the present view follows the rules however rare a cell's hits are" (
   for time in 0..6 {
     if time > 0 { map.mark_break(time) }
     evidence = random_evidence(edit rng)
-    for scan in 0..evidence.hits + evidence.passes {
-      _ = map.add(in_cell(0, 0), Fan {
-        ..ahead([if scan < evidence.hits { 2.0 } else { 4.0 }]),
-        time,
-      })
-    }
+    add_scans(edit map, evidence.hits, Fan { ..ahead([2.0]), time }, in_cell(0, 0))
+    add_scans(edit map, evidence.passes, Fan { ..ahead([4.0]), time }, in_cell(0, 0))
 
     periods.push(Map())
     if evidence.hits + evidence.passes > 0 { periods[time][(2, 0)] = evidence }

@@ -1,11 +1,11 @@
 import codec
 import rubblemap { Area, Cell, FloorMap, Thresholds, TooLarge, no_return }
-import ./helpers { ahead, all_around, in_cell }
+import ./helpers { add_scans, ahead, all_around, in_cell }
 
 fn map_with_every_state() -> FloorMap {
   var map = FloorMap.new(1.0)
   _ = map.add(in_cell(0, 0), all_around([2.0, 2.0, 1.0, no_return]))
-  for _ in 0..2 { _ = map.add(in_cell(0, 0), ahead([4.0])) }
+  add_scans(edit map, 2, ahead([4.0]), in_cell(0, 0))
   map
 }
 

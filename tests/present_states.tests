@@ -1,7 +1,5 @@
-import rubblemap { Cell, FloorMap, PresentState, Thresholds }
-import ./helpers { one_reading, start }
-
-const slab = Cell { x: 2, y: 0 }
+import rubblemap { FloorMap, PresentState, Thresholds }
+import ./helpers { one_reading, slab, start }
 
 // Each H is a scan that hits the slab's cell, each p is one that passes it, and each | is a break.
 fn map_after(events: Str) -> FloorMap {

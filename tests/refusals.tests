@@ -1,11 +1,10 @@
 // What a caller is told when a call is refused.
 import rubblemap { Area, Cell, Fan, FloorMap, Pose, no_return }
-import ./helpers { ahead, in_cell }
+import ./helpers { ahead, in_cell, message_of }
 
-fn refusal_of(pose: Pose, fan: Fan) -> Text {
-  var map = FloorMap.new(1.0) catch e { return "{e}" }
-  _ = map.add(pose, fan) catch e { return "{e}" }
-  "accepted"
+fn refusal_of(pose: Pose, fan: Fan) -> Text? {
+  var map = FloorMap.new(1.0)
+  message_of(() => map.add(pose, fan))
 }
 
 test "a refused scan says what's wrong with it" {
@@ -36,15 +35,13 @@ test "a scan that isn't in the map is named" {
   _ = map.add(in_cell(0, 0), ahead([1.0]))
   gone = map.add(in_cell(0, 0), ahead([1.0]))
   _ = map.withdraw(gone)
-  var told = List<Text>()
-  _ = map.withdraw(gone) catch e { told.push("{e}") }
-  map.correct(gone, in_cell(1, 1)) catch e { told.push("{e}") }
-  expect told == ["scan 1 isn't in the map", "scan 1 isn't in the map"]
+  expect message_of(() => map.withdraw(gone)) == "scan 1 isn't in the map"
+  expect message_of(() => map.correct(gone, in_cell(1, 1))) == "scan 1 isn't in the map"
 }
 
 test "by default, a picture of one cell more than 2^30 is refused" {
   area = Area { low: Cell { x: 0, y: 0 }, high: Cell { x: 1 << 30, y: 0 } }
-  var told = ""
-  _ = FloorMap.new(1.0).picture(area) catch e { told = "{e}" }
-  expect told == "a picture of 1073741825 by 1 cells is over max_cells, which is 1073741824"
+  map = FloorMap.new(1.0)
+  expect message_of(() => map.picture(area))
+    == "a picture of 1073741825 by 1 cells is over max_cells, which is 1073741824"
 }

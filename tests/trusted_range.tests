@@ -1,7 +1,7 @@
 import rubblemap { Area, Cell, Fan, FloorMap, Pose, Scan, no_return }
-import ./helpers { ahead, in_cell, one_reading, quarter_turns, seen, start }
-
-const corridor = Area { low: Cell { x: 0, y: 0 }, high: Cell { x: 6, y: 0 } }
+import ./helpers {
+  add_scans, ahead, in_cell, one_reading, quarter_turns, seen, shown, shown_now, start,
+}
 
 fn trusting(trusted_range: F32, range: F32, time: Int = 0) -> Fan {
   Fan { ..one_reading(range, time), trusted_range }
@@ -11,12 +11,6 @@ fn map_of(fan: Fan) -> FloorMap {
   var map = FloorMap.new(0.5)
   _ = map.add(start, fan)
   map
-}
-
-fn shown(map: FloorMap) -> Text { "[{map.picture(corridor).to_text().trim_suffix("\n")}]" }
-
-fn shown_now(map: FloorMap) -> Text {
-  "[{map.present_picture(corridor).to_text().trim_suffix("\n")}]"
 }
 
 test "a reading up to and including the trusted range draws its wall" {
@@ -77,7 +71,7 @@ test "what's beyond the trusted range stays unchecked" {
 
 test "a slab beyond the trusted range leaves the floor open, or after a break unchecked" {
   var map = map_of(one_reading(3.0, 0))
-  for _ in 0..100 { _ = map.add(start, trusting(1.5, 2.0, time: 20)) }
+  add_scans(edit map, 100, trusting(1.5, 2.0, time: 20))
   expect shown(map) == "[......#]" and shown_now(map) == "[......#]"
   map.mark_break(10)
   expect shown(map) == "[......#]" and shown_now(map) == "[....,,#]"
@@ -87,7 +81,7 @@ test "the passes of untrusted readings can show that a wall was cleared" {
   var map = FloorMap.new(0.5)
   map.mark_break(10)
   _ = map.add(start, one_reading(1.0, 0))
-  for _ in 0..3 { _ = map.add(start, trusting(1.5, 3.0, time: 20)) }
+  add_scans(edit map, 3, trusting(1.5, 3.0, time: 20))
   expect shown(map) == "[..?.   ]" and shown_now(map) == "[..o.   ]"
 }
 
@@ -97,13 +91,13 @@ test "a scan doesn't clear a wall that it measured just beyond its trusted range
 
   var map = map_of(one_reading(1.6, 0))
   map.mark_break(10)
-  for _ in 0..3 { _ = map.add(start, trusting(1.5, 1.6, time: 20)) }
+  add_scans(edit map, 3, trusting(1.5, 1.6, time: 20))
   expect shown(map) == "[...#   ]" and shown_now(map) == "[...#   ]"
 }
 
 test "another scan can show that wall as open, however many measured it" {
   var map = FloorMap.new(0.5)
-  for _ in 0..100 { _ = map.add(start, trusting(1.5, 1.6)) }
+  add_scans(edit map, 100, trusting(1.5, 1.6))
   expect shown(map) == "[...    ]"
   _ = map.add(start, trusting(1.5, 3.0))
   expect shown(map) == "[....   ]"
@@ -113,8 +107,8 @@ test "another scan can show that wall as open, however many measured it" {
 test "noise alone can show that wall as open or cleared" {
   var map = map_of(one_reading(1.74, 0))
   map.mark_break(10)
-  for _ in 0..100 { _ = map.add(start, trusting(1.5, 1.74, time: 20)) }
-  for _ in 0..3 { _ = map.add(start, trusting(1.5, 1.76, time: 20)) }
+  add_scans(edit map, 100, trusting(1.5, 1.74, time: 20))
+  add_scans(edit map, 3, trusting(1.5, 1.76, time: 20))
   expect shown_now(map) == "[...o   ]"
   expect shown(map_of(trusting(1.5, 1.76))) == "[....   ]"
 }
