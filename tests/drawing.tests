@@ -1,6 +1,6 @@
-import math { tau }
+import math { pi, tau }
 import rubblemap { BadCellSize, Cell, Evidence, FloorMap, Pose, no_return }
-import ./helpers { ahead, all_around, first_cells, in_cell }
+import ./helpers { ahead, all_around, first_cells, in_cell, quarter_turns, shown }
 
 test "a beam clears its way, draws a wall, and says nothing about what's behind it" {
   var map = FloorMap.new(1.0)
@@ -71,6 +71,13 @@ test "cell_at finds the cell where a wall was drawn, on every side of the origin
   var map = FloorMap.new(1.0)
   _ = map.add(Pose { x: wall_x - 2.0, y: wall_y, heading: 0.0 }, ahead([2.0]))
   expect map.cell_at(wall_x, wall_y).map(cell => map.state(cell)) == :blocked
+}
+
+test "for a wall on an edge that's seen from the right, cell_at finds the cell in front" {
+  var map = FloorMap.new(0.5)
+  _ = map.add(Pose { x: 3.25, y: 0.25, heading: pi }, quarter_turns([2.25]))
+  expect shown(map) == "[ #.....]"
+  expect map.cell_at(1.0, 0.25) == Cell { x: 2, y: 0 }
 }
 
 test "a heading that has counted up many turns draws the same wall" {

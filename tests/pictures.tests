@@ -1,6 +1,6 @@
 import codec
-import rubblemap { Area, Cell, FloorMap, Thresholds, TooLarge, no_return }
-import ./helpers { add_scans, ahead, all_around, in_cell }
+import rubblemap { Area, Cell, FloorMap, Pose, Thresholds, TooLarge, no_return }
+import ./helpers { add_scans, ahead, all_around, in_brackets, in_cell, one_reading }
 
 fn map_with_every_state() -> FloorMap {
   var map = FloorMap.new(1.0)
@@ -27,6 +27,41 @@ test "a picture becomes a PNG file" {
     "00200000100000976002e70128fa25bb7e0000000049454e44ae426082",
   ]
   expect codec.hex(map_with_every_state().picture().to_png()) == expected.join("")
+}
+
+fn map_with_every_present_state() -> FloorMap {
+  var map = FloorMap.new(0.5)
+  map.mark_break(10)
+  (upper, lower) =
+    (Pose { x: -0.75, y: 0.25, heading: 0.0 }, Pose { x: -0.75, y: -0.25, heading: 0.0 })
+  add_scans(edit map, 1, one_reading(2.0, 0), upper)
+  add_scans(edit map, 1, one_reading(1.0, 20), upper)
+  add_scans(edit map, 1, one_reading(0.5, 0), lower)
+  add_scans(edit map, 1, one_reading(1.0, 20), lower)
+  add_scans(edit map, 2, one_reading(1.5, 20), lower)
+  map
+}
+
+test "both pictures join up across four tiles" {
+  map = map_with_every_present_state()
+  area = Area { low: Cell { x: -2, y: -1 }, high: Cell { x: 2, y: 0 } }
+  expect map.tile_count() == 4
+  expect map.picture().area == area and map.present_picture().area == area
+  expect in_brackets(map.present_picture().to_text()) == "[..X,#][.o?# ]"
+  expect in_brackets(map.picture().to_text()) == "[..#.#][.??# ]"
+}
+
+// These bytes were put together with Python's zlib, as 5 by 2 pixels of four bits each:
+//   ffffff ffffff e0009d 3d8bff 14181f
+//   ffffff 00b33c f26b1d 14181f 9aa3ad
+test "a present picture becomes a PNG file" {
+  expected = [
+    "89504e470d0a1a0a0000000d494844520000000500000002040300000062440b6e000000",
+    "15504c54459aa3adffffff14181ff26b1d3d8bffe0009d00b33c80acaa46000000134944",
+    "41547801010800f7ff001154200016320003bd00ce6235b3090000000049454e44ae4260",
+    "82",
+  ]
+  expect codec.hex(map_with_every_present_state().present_picture().to_png()) == expected.join("")
 }
 
 test "an empty map has no bounds, and its picture is one unseen cell" {
