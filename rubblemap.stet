@@ -9,13 +9,16 @@ pub module
 // ids.
 must only panic explicitly
 
+import ./src/faults
 import ./src/footprint { Mark, Patch, mark_of, rasterize, times_put }
 import ./src/geometry { ends_in, runs_through }
 import ./src/grid { Beams, CutBeam, Point }
 import ./src/periods { Periods, Span }
 import ./src/picture
 import ./src/present { Settings }
-import ./src/sensor { aim, has_cut_beam, has_wall_at, is_drawable, is_within_limits }
+import ./src/sensor {
+  Projection, aim, has_cut_beam, has_wall_at, is_drawable, is_drawable_ignoring_trust,
+}
 import ./src/states
 import ./src/tiles { Tiles }
 
@@ -23,7 +26,7 @@ part src/proofs/rubblemap
 
 pub type Pose = sensor.Pose
 pub type Fan = sensor.Fan
-pub type BadScan = sensor.BadScan
+pub type BadScan = faults.BadScan
 pub type Cell = grid.Cell
 pub type Evidence = tiles.Evidence
 pub type State = states.State
@@ -180,12 +183,12 @@ pub fn FloorMap.add(edit self, pose: Pose, take fan: Fan) -> ScanId fails BadSca
   claim terminates
   claim never panics except [FloorMap.new_id]
   claim succeeds == (is_drawable(pose, fan, @cell_size) and too_long is none)
-  claim if is_within_limits(pose, fan, @cell_size) and too_long is some(beam) {
+  claim if is_drawable_ignoring_trust(pose, fan, @cell_size) and too_long is some(beam) {
     fails :beam_too_long(beam)
   }
 
   claim (fails :bad_trusted_range)
-    == (is_within_limits(pose, fan, @cell_size)
+    == (is_drawable_ignoring_trust(pose, fan, @cell_size)
       and too_long is none
       and not (fan.trusted_range > 0))
 
@@ -210,13 +213,8 @@ pub fn FloorMap.add(edit self, pose: Pose, take fan: Fan) -> ScanId fails BadSca
   claim if succeeds { old @next_number <= result.number < @next_number }
   claim if succeeds { result.map_name.value == @name() }
 
-  if fan.first_too_long(@cell_size, @max_beam_cells) is some(beam) {
-    // Any fault but a bad trusted range is reported first. Aiming draws nothing.
-    _ = aim(pose, fan, @cell_size) catch :bad_trusted_range {}
-    fail :beam_too_long(beam)
-  }
-
-  patches = patches_of(pose, fan, @cell_size)
+  ends = faults.check(pose, fan, @cell_size, @max_beam_cells)
+  patches = patches_of(pose, fan, @cell_size, ends)
   id = @new_id()
   @tiles.add(patches)
   @periods.add(fan.time, patches)
@@ -294,9 +292,10 @@ pub fn FloorMap.correct(edit self, id: ScanId, pose: Pose) fails UnknownScan | B
   edit scan = @scans.get(number) else fail UnknownScan { id }
   proof counts_in_its_span(scans, @cell_size, @periods.span(@periods.holding(scan.fan.time)), scan)
 
-  // Adding comes first, since it's the step that can fail, and it saves freeing a tile that both
-  // poses touch.
-  added = patches_of(pose, scan.fan, @cell_size)
+  ends = faults.check(pose, scan.fan, @cell_size, max_beam_cells: none)
+
+  // Adding comes first, since that saves freeing a tile that both poses touch.
+  added = patches_of(pose, scan.fan, @cell_size, ends)
   @tiles.add(added)
   @periods.add(scan.fan.time, added)
 
@@ -420,13 +419,11 @@ fn move_scans(
   }
 }
 
-fn patches_of(pose: Pose, fan: Fan, cell_size: F64) -> List<Patch> fails BadScan {
-  claim succeeds == is_drawable(pose, fan, cell_size)
-  claim (fails :bad_trusted_range)
-    == (is_within_limits(pose, fan, cell_size) and not (fan.trusted_range > 0))
-  claim if succeeds { are_marks_of(result, Scan { pose, fan }, cell_size) }
+fn patches_of(pose: Pose, fan: Fan, cell_size: F64, take ends: Projection) -> List<Patch> {
+  proved require is_drawable(pose, fan, cell_size) and ends.has_ends_of(pose, fan, cell_size)
+  claim are_marks_of(result, Scan { pose, fan }, cell_size)
 
-  beams = aim(pose, fan, cell_size)
+  beams = aim(pose, fan, cell_size, ends)
   proof beams_mark_as_their_scan(beams, Scan { pose, fan }, cell_size)
   rasterize(beams)
 }
@@ -443,7 +440,8 @@ fn patches_of_drawn(scan: Scan, cell_size: F64) -> List<Patch> {
   proved require is_drawable(scan.pose, scan.fan, cell_size)
   claim are_marks_of(result, scan, cell_size)
 
-  patches_of(scan.pose, scan.fan, cell_size) catch _ { never }
+  ends = sensor.project(scan.pose, scan.fan, cell_size, scan.fan.ranges)
+  patches_of(scan.pose, scan.fan, cell_size, ends)
 }
 
 // Returns a scan as it's now drawn, or none if it isn't in the map.

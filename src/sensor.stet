@@ -25,32 +25,6 @@ pub data Fan {
 // The usual reading for a beam that never came back. See `Fan.is_return` for the others.
 pub const no_return = F32.infinity()
 
-pub type BadScan =
-  | pose_off_grid
-  | bad_angle
-  | bad_max_range
-  | beam_off_grid(Int)
-  | bad_min_range
-  | beam_too_long(Int)
-  | bad_trusted_range
-
-BadScan is Shown {
-  fn text(self) -> Text {
-    match self {
-      :pose_off_grid => "the pose isn't within 2^30 cells of the origin"
-      :bad_angle => "the heading or an angle of the fan isn't a usable number of radians"
-      :bad_max_range => "the fan's max_range isn't more than 0"
-      :beam_off_grid(beam) => "beam {beam} doesn't end within 2^30 cells of the origin"
-      :bad_min_range => "the fan's min_range isn't at least 0 and less than its max_range"
-      :beam_too_long(beam) => "beam {beam} is too long for the map's max_beam_cells"
-      :bad_trusted_range => "the fan's trusted_range isn't more than 0"
-    }
-  }
-}
-
-// Much beyond this, neighboring floats are whole radians apart, and can't say which way is meant.
-const max_angle = 1e15
-
 // Whether a reading is the distance to something. Drivers report a lost beam in many ways.
 pub fn Fan.is_return(self, range: F32) -> Bool {
   spec has_nan = range.is_nan() or @min_range.is_nan() or @max_range.is_nan()
@@ -58,7 +32,11 @@ pub fn Fan.is_return(self, range: F32) -> Bool {
   claim result == not (has_nan or range <= 0 or range < @min_range or range >= @max_range)
   claim if result { range.is_finite() }
 
-  range > 0 and @min_range <= range < @max_range
+  is_return_between(range, @min_range, @max_range)
+}
+
+pub fn is_return_between(range: F32, min_range: F32, max_range: F32) -> Bool {
+  range > 0 and min_range <= range < max_range
 }
 
 // Finds the first beam that came back from more than `max_cells` cells away.
@@ -142,13 +120,14 @@ pub spec fn has_cut_beam(pose: Pose, fan: Fan, cell_size: F64, cut: CutBeam) -> 
   }
 }
 
-// The scans that have to be accepted, unless a return is too long.
+// Whether a scan has no fault, apart from perhaps a return that's too long. That one depends on the
+// map's limit, and doesn't stop a scan from being drawn.
 pub spec fn is_drawable(pose: Pose, fan: Fan, cell_size: F64) -> Bool {
-  is_within_limits(pose, fan, cell_size) and fan.trusted_range > 0
+  is_drawable_ignoring_trust(pose, fan, cell_size) and fan.trusted_range > 0
 }
 
-// The limits are those in NOTES.md. The trusted range plays no part in them.
-pub spec fn is_within_limits(pose: Pose, fan: Fan, cell_size: F64) -> Bool {
+// The same, whatever its trusted range is. NOTES.md gives these limits in words.
+pub spec fn is_drawable_ignoring_trust(pose: Pose, fan: Fan, cell_size: F64) -> Bool {
   nearest_point(pose.x, pose.y, cell_size) is not none
     and (pose.heading + fan.first_angle).abs() <= 1e15
     and (fan.angle_step * F64(fan.ranges.size)).abs() <= 1e15
@@ -158,76 +137,80 @@ pub spec fn is_within_limits(pose: Pose, fan: Fan, cell_size: F64) -> Bool {
     }
 }
 
-pub fn aim(pose: Pose, fan: Fan, cell_size: F64) -> Beams fails BadScan {
-  claim succeeds == is_drawable(pose, fan, cell_size)
-  claim (fails :bad_trusted_range)
-    == (is_within_limits(pose, fan, cell_size) and not (fan.trusted_range > 0))
-  claim if succeeds { nearest_point(pose.x, pose.y, cell_size) == result.origin }
-  claim if succeeds {
-    every end: Point {
-      result.ends.has(end) == has_wall_at(pose, fan, cell_size, end)
-    }
-  }
+// A point along each of a fan's beams, in whole units. It may be off the grid.
+pub type Projection { xs: List<F64>, ys: List<F64> } where xs.size == ys.size
 
-  claim if succeeds {
-    every cut: CutBeam {
-      result.cut.has(cut) == has_cut_beam(pose, fan, cell_size, cut)
-    }
-  }
+pub fn Projection.size(self) -> Size { @xs.size }
 
-  claim if succeeds {
-    result.ends.size + result.cut.size == fan.ranges.count(range => fan.is_return(range))
-  }
+// A beam's point, or none if it's off the grid.
+pub spec fn Projection.at(self, beam: Int) -> Point? {
+  require 0 <= beam < @size()
 
-  origin = nearest_point(pose.x, pose.y, cell_size) else fail :pose_off_grid
-  first_angle = pose.heading + fan.first_angle
-  sweep = fan.angle_step * F64(fan.ranges.size)
-  if not (first_angle.abs() <= max_angle and sweep.abs() <= max_angle) { fail :bad_angle }
-  if not (fan.max_range > 0) { fail :bad_max_range }
-
-  (xs, ys) = project(pose, fan, cell_size, fan.ranges)
-  if not (0 <= fan.min_range < fan.max_range) {
-    // A beam that's off the grid is reported first, and a bad min_range mustn't hide it.
-    for beam, range in fan.ranges {
-      if 0 < range < fan.max_range and on_grid(xs[beam], ys[beam]) is none {
-        fail :beam_off_grid(beam)
-      }
-    }
-
-    fail :bad_min_range
-  }
-
-  var ends = List<Point>()
-  ends.reserve(fan.ranges.size)
-  for beam, range in fan.ranges {
-    invariant every done in 0..beam {
-      if fan.is_return(fan.ranges[done]) { end_of(pose, fan, cell_size, done) is not none }
-    }
-
-    if fan.is_return(range) {
-      end = on_grid(xs[beam], ys[beam]) else fail :beam_off_grid(beam)
-      if range <= fan.trusted_range { ends.push(end) }
-    }
-  }
-
-  if not (fan.trusted_range > 0) { fail :bad_trusted_range }
-  Beams { origin, ends, cut: cut_short(pose, fan, cell_size, xs, ys) }
+  on_grid(@xs[beam], @ys[beam])
 }
 
-// Cuts short each return that's beyond the trusted range. xs and ys are where the beams end.
-fn cut_short(pose: Pose, fan: Fan, cell_size: F64, xs: [F64], ys: [F64]) -> List<CutBeam> {
-  proved require is_drawable(pose, fan, cell_size)
-  proved require xs.size == fan.ranges.size and ys.size == fan.ranges.size
-  proved require every beam in 0..fan.ranges.size {
-    on_grid(xs[beam], ys[beam]) == end_of(pose, fan, cell_size, beam)
+pub inline fn Projection.is_on_grid(self, beam: Int) -> Bool {
+  proved require 0 <= beam < @size()
+  claim result == (@at(beam) is not none)
+
+  @xs[beam].abs() < F64(max_units + 1) and @ys[beam].abs() < F64(max_units + 1)
+}
+
+// Nothing is ever clamped, as the claim says. It's just faster than testing the range again.
+inline fn Projection.point(self, beam: Int) -> Point {
+  proved require 0 <= beam < @size() and @at(beam) is not none
+  claim @at(beam) == result
+
+  Point {
+    x: @xs[beam].to_int_clamped(-max_units, max_units),
+    y: @ys[beam].to_int_clamped(-max_units, max_units),
+  }
+}
+
+pub spec fn Projection.has_ends_of(self, pose: Pose, fan: Fan, cell_size: F64) -> Bool {
+  @size() == fan.ranges.size
+    and every beam in 0..fan.ranges.size { @at(beam) == end_of(pose, fan, cell_size, beam) }
+}
+
+// Sorts a scan's returns into the beams that draw walls, and those that are cut short. It takes
+// `ends` so that their memory is freed before anything is drawn.
+pub fn aim(pose: Pose, fan: Fan, cell_size: F64, take ends: Projection) -> Beams {
+  require ends.size() == fan.ranges.size
+  proved require is_drawable(pose, fan, cell_size) and ends.has_ends_of(pose, fan, cell_size)
+  claim nearest_point(pose.x, pose.y, cell_size) == result.origin
+  claim every end: Point {
+    result.ends.has(end) == has_wall_at(pose, fan, cell_size, end)
   }
 
+  claim every cut: CutBeam {
+    result.cut.has(cut) == has_cut_beam(pose, fan, cell_size, cut)
+  }
+
+  claim result.ends.size + result.cut.size == fan.ranges.count(range => fan.is_return(range))
+
+  var trusted = List<Point>()
+  trusted.reserve(fan.ranges.size)
+  for beam, range in fan.ranges {
+    if fan.is_return(range) and range <= fan.trusted_range { trusted.push(ends.point(beam)) }
+  }
+
+  Beams {
+    origin: nearest_point(pose.x, pose.y, cell_size) else never,
+    ends: trusted,
+    cut: cut_short(pose, fan, cell_size, ends),
+  }
+}
+
+// Cuts short each return that's beyond the trusted range.
+fn cut_short(pose: Pose, fan: Fan, cell_size: F64, ends: Projection) -> List<CutBeam> {
+  require ends.size() == fan.ranges.size
+  proved require is_drawable(pose, fan, cell_size) and ends.has_ends_of(pose, fan, cell_size)
   claim every cut: CutBeam { result.has(cut) == has_cut_beam(pose, fan, cell_size, cut) }
   claim result.size == fan.ranges.count(range => fan.is_return(range) and range > fan.trusted_range)
 
   if fan.trusted_range >= fan.max_range { return [] }
 
-  (stop_xs, stop_ys) = project(pose, fan, cell_size, List.filled(xs.size, fan.trusted_range))
+  stops = project(pose, fan, cell_size, List.filled(fan.ranges.size, fan.trusted_range))
   var cut = List<CutBeam>()
   for beam, range in fan.ranges {
     invariant every done in 0..beam {
@@ -241,10 +224,7 @@ fn cut_short(pose: Pose, fan: Fan, cell_size: F64, xs: [F64], ys: [F64]) -> List
 
     if fan.is_return(range) and range > fan.trusted_range {
       proof stops_on_grid(pose, fan, cell_size, beam)
-      cut.push(CutBeam {
-        stop: on_grid(stop_xs[beam], stop_ys[beam]) else never,
-        end: on_grid(xs[beam], ys[beam]) else never,
-      })
+      cut.push(CutBeam { stop: stops.point(beam), end: ends.point(beam) })
     }
   }
 
@@ -253,10 +233,10 @@ fn cut_short(pose: Pose, fan: Fan, cell_size: F64, xs: [F64], ys: [F64]) -> List
 
 // Works out the point at a distance along every beam, in units. It includes those with no return,
 // whose answers mean nothing, since a loop with no tests can be vectorized.
-simd fn project(pose: Pose, fan: Fan, cell_size: F64, ranges: [F32]) -> (List<F64>, List<F64>) {
-  claim result.0.size == ranges.size and result.1.size == ranges.size
+pub simd fn project(pose: Pose, fan: Fan, cell_size: F64, ranges: [F32]) -> Projection {
+  claim result.size() == ranges.size
   claim every beam, range in ranges {
-    on_grid(result.0[beam], result.1[beam]) == point_along(pose, fan, cell_size, beam, range)
+    result.at(beam) == point_along(pose, fan, cell_size, beam, range)
   }
 
   first_angle = within_a_turn(pose.heading) + within_a_turn(fan.first_angle)
@@ -272,5 +252,5 @@ simd fn project(pose: Pose, fan: Fan, cell_size: F64, ranges: [F32]) -> (List<F6
     ys[beam] = to_units(pose.y + F64(range) * angle.sin(), cell_size)
   }
 
-  (xs, ys)
+  Projection { xs, ys }
 }
