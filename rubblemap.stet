@@ -9,6 +9,8 @@ pub module
 // ids.
 must only panic explicitly
 
+import ./src/areas
+import ./src/bounds
 import ./src/faults
 import ./src/footprint { Mark, Patch, mark_of, rasterize, times_put }
 import ./src/geometry { ends_in, runs_through }
@@ -34,7 +36,7 @@ pub type PresentState = present.PresentState
 pub type Percent = states.Percent
 pub type Thresholds = states.Thresholds
 pub type BadThresholds = states.BadThresholds
-pub type Area = picture.Area
+pub type Area = areas.Area
 pub type Picture = picture.Picture
 pub type PresentPicture = picture.PresentPicture
 pub type TooLarge = picture.TooLarge
@@ -637,9 +639,9 @@ pub fn FloorMap.bounds(self) -> Area? {
     @state(cell) is :unseen or (result is some(area) and area.has(cell))
   }
 
-  claim if result is some(area) { picture.is_tight(area, @tiles) }
+  claim if result is some(area) { bounds.is_tight(area, @tiles) }
 
-  picture.bounds(@tiles)
+  bounds.of(@tiles)
 }
 
 // Shows an area of the map, or by default its bounds. For an empty map that's just cell (0, 0).

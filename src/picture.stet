@@ -1,4 +1,5 @@
 // Shows the state of each cell in a rectangle of the map.
+import ./areas { Area }
 import ./grid { Cell, Offset, TileKey, is_marked, offset_in_tile, tile_side }
 import ./periods { Periods }
 import ./png
@@ -7,30 +8,6 @@ import ./states { State, Thresholds, judge }
 import ./tiles { Evidence, Tile, Tiles }
 
 part present_picture, proofs/picture
-
-// A rectangle of cells, which includes both its lower left corner and its upper right.
-pub data Area { low: Cell, high: Cell } where low.x <= high.x and low.y <= high.y
-
-// Returns the smallest area that holds both cells. Use this for cells that come from input, since
-// `Area { … }` panics if its corners are swapped.
-pub fn Area.between(a: Cell, b: Cell) -> Area {
-  claim never panics
-  claim result.has(a) and result.has(b)
-  claim result.width() == (Int(a.x) - b.x).abs() + 1
-  claim result.height() == (Int(a.y) - b.y).abs() + 1
-
-  around(Area { low: a, high: a }, Area { low: b, high: b })
-}
-
-pub fn Area.width(self) -> Size { Int(@high.x) - @low.x + 1 }
-
-pub fn Area.height(self) -> Size { Int(@high.y) - @low.y + 1 }
-
-pub fn Area.has(self, cell: Cell) -> Bool {
-  claim result == (0 <= cell.x - @low.x < @width() and 0 <= cell.y - @low.y < @height())
-
-  @low.x <= cell.x <= @high.x and @low.y <= cell.y <= @high.y
-}
 
 // `states` is in the order of an image: the top row first, and each row from left to right.
 pub type Picture { pub readonly area: Area, pub readonly states: List<State> }
@@ -88,93 +65,6 @@ fn position(area: Area, cell: Cell) -> Int {
   claim result == index_of(area, cell)
 
   (Int(area.high.y) - cell.y) * area.width() + (Int(cell.x) - area.low.x)
-}
-
-// The smallest area that holds all the evidence.
-pub fn bounds(tiles: Tiles) -> Area? {
-  claim every cell: Cell {
-    if tiles.has_seen(cell) { result is some(area) and area.has(cell) }
-  }
-
-  claim if result is some(area) { is_tight(area, tiles) }
-
-  var whole: Area? = none
-  for key, tile in tiles.by_key {
-    invariant every cell: Cell {
-      if tiles.has_seen(cell) and not _rest.has(grid.tile_of(cell)) {
-        whole is some(area) and area.has(cell)
-      }
-    }
-
-    part = bounds_of_tile(key, tile)
-    proof tight_tile_is_tight(part, tiles, key)
-    whole = if whole is some(so_far) { around(so_far, part) } else { part }
-  }
-
-  whole
-}
-
-// Whether there's a cell with evidence in line with each of an area's sides.
-pub spec fn is_tight(area: Area, tiles: Tiles) -> Bool {
-  (any cell: Cell { tiles.has_seen(cell) and cell.x == area.low.x })
-    and (any cell: Cell { tiles.has_seen(cell) and cell.x == area.high.x })
-    and (any cell: Cell { tiles.has_seen(cell) and cell.y == area.low.y })
-    and (any cell: Cell { tiles.has_seen(cell) and cell.y == area.high.y })
-}
-
-fn bounds_of_tile(key: TileKey, tile: Tile) -> Area {
-  proved require not tile.is_empty()
-  claim every column: Offset, row: Offset {
-    if has_evidence(tile, column, row) { result.has(grid.cell_in(key, column, row)) }
-  }
-
-  claim is_tight_in_tile(result, key, tile)
-
-  (columns, rows) = seen_columns_and_rows(tile)
-  proof lowest_and_highest_bits(columns)
-  proof lowest_and_highest_bits(rows)
-  (left, bottom) = (Int(key.x) * tile_side, Int(key.y) * tile_side)
-  Area {
-    low: Cell { x: i32(left + columns.trailing_zeros()), y: i32(bottom + rows.trailing_zeros()) },
-    high: Cell { x: i32(left + columns.bit_width() - 1), y: i32(bottom + rows.bit_width() - 1) },
-  }
-}
-
-// Returns a bit for each column of a tile that has some evidence, and the same for its rows.
-inline fn seen_columns_and_rows(tile: Tile) -> (u64, u64) {
-  claim every column: Offset {
-    has_bit(result.0, column) == column_has_evidence(tile, column)
-  }
-
-  claim every row: Offset { has_bit(result.1, row) == row_has_evidence(tile, row) }
-
-  hit = tile.hits.above_zero()
-  passed = tile.passes.above_zero()
-  var rows: u64 = 0, columns: u64 = 0
-  for row in 0..tile_side {
-    invariant every column: Offset {
-      has_bit(columns, column) == any done in 0..row { has_evidence(tile, column, done) }
-    }
-
-    invariant every other: Offset {
-      has_bit(rows, other) == (other < row and row_has_evidence(tile, other))
-    }
-
-    seen = hit[row] | passed[row]
-    prove every column: Offset { has_bit(seen, column) == has_evidence(tile, column, row) }
-    prove (seen != 0) == row_has_evidence(tile, row)
-    columns |= seen
-    rows |= u64(Int(seen != 0)) << row
-  }
-
-  (columns, rows)
-}
-
-fn around(a: Area, b: Area) -> Area {
-  Area {
-    low: Cell { x: min(a.low.x, b.low.x), y: min(a.low.y, b.low.y) },
-    high: Cell { x: max(a.high.x, b.high.x), y: max(a.high.y, b.high.y) },
-  }
 }
 
 pub fn paint(tiles: Tiles, area: Area, thresholds: Thresholds, max_cells: Size) -> Picture
