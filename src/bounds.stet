@@ -63,8 +63,7 @@ inline fn seen_columns_and_rows(tile: Tile) -> (u64, u64) {
 
   claim every row: Offset { has_bit(result.1, row) == row_has_evidence(tile, row) }
 
-  hit = tile.hits.above_zero()
-  passed = tile.passes.above_zero()
+  (hit, passed) = tile.seen()
   var rows: u64 = 0, columns: u64 = 0
   for row in 0..tile_side {
     invariant every column: Offset {

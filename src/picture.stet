@@ -124,14 +124,9 @@ simd fn paint_tile(
     }
   }
 
-  (tile_left, tile_bottom) = (Int(key.x) * tile_side, Int(key.y) * tile_side)
-  (left, right) = (max(tile_left, area.low.x), min(tile_left + tile_side - 1, area.high.x))
-  (bottom, top) = (max(tile_bottom, area.low.y), min(tile_bottom + tile_side - 1, area.high.y))
-  if left > right or bottom > top { return }
-
-  hit = tile.hits.above_zero()
-  passed = tile.passes.above_zero()
-  for y in bottom..top + 1 {
+  part = areas.clip(area, key) else return
+  (hit, passed) = tile.seen()
+  for y in Int(part.low.y)..Int(part.high.y) + 1 {
     invariant every cell: Cell {
       if area.has(cell) {
         cells[index_of(area, cell)]
@@ -145,28 +140,46 @@ simd fn paint_tile(
 
     row = offset_in_tile(y)
     line = paint_row(tile, row, hit[row], passed[row], thresholds)
-    put_run(
-      edit cells,
-      area,
-      Cell { x: i32(left), y: i32(y) },
-      line[left - tile_left..right - tile_left + 1],
-    )
+    put_row(edit cells, area, part, y, line)
   }
 }
 
-// Copies states to a cell and those to its right.
-inline fn put_run<S: Plain + Equal>(edit cells: [S], area: Area, first: Cell, run: [S]) {
+// Copies one row of a tile into a picture. `part` is as much of that tile as is in the area.
+inline fn put_row<S: Plain + Equal>(
+  edit cells: [S],
+  area: Area,
+  part: Area,
+  y: Int,
+  line: [S; tile_side],
+) {
   proved require cells.size == area.width() * area.height()
-  proved require area.has(first) and 0 < run.size <= area.high.x - first.x + 1
+  proved require area.has(part.low) and area.has(part.high) and part.low.y <= y <= part.high.y
+  proved require grid.tile_of(part.low) == grid.tile_of(part.high)
   claim every cell: Cell {
-    is_in_run = cell.y == first.y and 0 <= cell.x - first.x < run.size
     if area.has(cell) {
       cells[index_of(area, cell)]
-        == if is_in_run { run[cell.x - first.x] } else { (old cells)[index_of(area, cell)] }
+        == if cell.y == y and part.has(cell) {
+          line[offset_in_tile(cell.x)]
+        } else {
+          (old cells)[index_of(area, cell)]
+        }
     }
   }
 
-  start = position(area, first)
+  run = line[offset_in_tile(part.low.x)..offset_in_tile(part.high.x) + 1]
+  start = position(area, Cell { x: part.low.x, y: i32(y) })
+  prove every cell: Cell {
+    if area.has(cell) {
+      (0 <= index_of(area, cell) - start < run.size) == (cell.y == y and part.has(cell))
+    }
+  }
+
+  prove every cell: Cell {
+    if cell.y == y and part.has(cell) {
+      index_of(area, cell) - start == offset_in_tile(cell.x) - offset_in_tile(part.low.x)
+    }
+  }
+
   cells[start..start + run.size].copy_from(run)
 }
 

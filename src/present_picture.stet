@@ -1,4 +1,8 @@
-// Paints the present view.
+// Paints the present view. It shares the clipping of tiles, the placing of rows, text and PNG with
+// the ordinary picture.
+//
+// Its loops over tiles and rows are its own. Each loop's invariant has to say what the finished
+// cells show, which differs, and only the ordinary picture's rows can be vectorized.
 part of picture
 
 // This is laid out and read as a Picture is. One generic type could serve for both, but its claims
@@ -95,14 +99,11 @@ fn paint_present_tile(
     }
   }
 
-  (tile_left, tile_bottom) = (Int(key.x) * tile_side, Int(key.y) * tile_side)
-  (left, right) = (max(tile_left, area.low.x), min(tile_left + tile_side - 1, area.high.x))
-  (bottom, top) = (max(tile_bottom, area.low.y), min(tile_bottom + tile_side - 1, area.high.y))
-  if left > right or bottom > top { return }
-
+  part = areas.clip(area, key) else return
+  tile_left = Int(key.x) * tile_side
   (hit, passed) = whole.seen_in(key)
   (_, passed_now) = periods.tiles(whole, periods.last()).seen_in(key)
-  for y in bottom..top + 1 {
+  for y in Int(part.low.y)..Int(part.high.y) + 1 {
     invariant every cell: Cell {
       if area.has(cell) {
         cells[index_of(area, cell)]
@@ -135,11 +136,6 @@ fn paint_present_tile(
       }
     }
 
-    put_run(
-      edit cells,
-      area,
-      Cell { x: i32(left), y: i32(y) },
-      line[left - tile_left..right - tile_left + 1],
-    )
+    put_row(edit cells, area, part, y, line)
   }
 }

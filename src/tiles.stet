@@ -14,6 +14,9 @@ pub fn Tile.evidence(self, column: Offset, row: Offset) -> Evidence {
   Evidence { hits: @hits.get(column, row), passes: @passes.get(column, row) }
 }
 
+// Marks the cells that have hits, and those that have passes.
+pub inline fn Tile.seen(self) -> (Bitmap, Bitmap) { (@hits.above_zero(), @passes.above_zero()) }
+
 pub fn Tile.is_empty(self) -> Bool { @hits.are_all_zero() and @passes.are_all_zero() }
 
 pub type Tiles { pub readonly by_key: Map<TileKey, Tile> }
@@ -44,7 +47,7 @@ pub fn Tiles.evidence(self, cell: Cell) -> Evidence {
   tile.evidence(offset_in_tile(cell.x), offset_in_tile(cell.y))
 }
 
-// Marks the cells of a tile that have hits, and those that have passes.
+// `Tile.seen`, for a tile that may not be stored.
 pub fn Tiles.seen_in(self, key: TileKey) -> (Bitmap, Bitmap) {
   claim every cell: Cell {
     if grid.tile_of(cell) == key {
@@ -54,7 +57,7 @@ pub fn Tiles.seen_in(self, key: TileKey) -> (Bitmap, Bitmap) {
   }
 
   tile = @by_key.get(key) else return (grid.blank, grid.blank)
-  (tile.hits.above_zero(), tile.passes.above_zero())
+  tile.seen()
 }
 
 pub fn Tiles.add(edit self, patches: [Patch]) {
