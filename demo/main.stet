@@ -4,7 +4,7 @@
 // Then an aftershock drops a slab across the corridor, and the robot goes back in as far as that.
 import io
 import random
-import rubblemap { Fan, FloorMap, Picture, Pose, PresentPicture, PresentState, ScanId, State }
+import rubblemap { Fan, FloorMap, Pose, PresentState, ScanId, State }
 import ./building
 
 const aftershock = 1000
@@ -26,10 +26,12 @@ fn main() {
   }
 
   Console.print("Drew {map.scan_count()} scans, {misplaced.size} of them misplaced.")
-  save(map.picture(), "before.png")
+  before = map.picture()
+  save("before.png", before.to_png(), before.states, State.all)
 
   for (id, true_pose) in misplaced { map.correct(id, true_pose) }
-  save(map.picture(), "after.png")
+  after = map.picture()
+  save("after.png", after.to_png(), after.states, State.all)
 
   map.mark_break(aftershock)
   for index, pose in building.route(0.25) {
@@ -38,19 +40,15 @@ fn main() {
     _ = map.add(pose, Fan { ..fan, time: aftershock + index })
   }
 
-  save(map.picture(), "outvoted.png")
-  save_present(map.present_picture(), "present.png")
+  outvoted = map.picture()
+  save("outvoted.png", outvoted.to_png(), outvoted.states, State.all)
+  present = map.present_picture()
+  save("present.png", present.to_png(), present.states, PresentState.all)
 }
 
-fn save(picture: Picture, file: Path) {
-  io.save(file, picture.to_png())
-  counts = State.all.map(state => "{picture.states.count(each => each == state)} {state.name}")
-  Console.print("{file}: {counts.join(", ")}")
-}
-
-fn save_present(picture: PresentPicture, file: Path) {
-  io.save(file, picture.to_png())
-  counts =
-    PresentState.all.map(state => "{picture.states.count(each => each == state)} {state.name}")
+// Saves a picture, and prints how many of its cells are in each state.
+fn save<S: Equal + Shown>(file: Path, png: [u8], cells: [S], all_states: [S]) {
+  io.save(file, png)
+  counts = all_states.map(state => "{cells.count(cell => cell == state)} {state}")
   Console.print("{file}: {counts.join(", ")}")
 }

@@ -56,8 +56,18 @@ pub fn Picture.to_png(self) -> List<u8> {
   claim terminates
   claim never panics
 
-  palette = State.all.map(state => state.color)
-  png.encode(@area.width(), @area.height(), palette, @states, state => Int(state))
+  png_of(@states, @area, State.all, state => state.color, state => Int(state))
+}
+
+// The palette has a color for each of `all`, and `index_in_all` finds a state's place there.
+inline fn png_of<S>(
+  states: [S],
+  area: Area,
+  all: [S],
+  color_of: fn(S) -> u32,
+  index_in_all: pure fn(S) -> png.PaletteIndex,
+) -> List<u8> {
+  png.encode(area.width(), area.height(), all.map(color_of), states, index_in_all)
 }
 
 fn position(area: Area, cell: Cell) -> Int {

@@ -6,7 +6,8 @@
 part of picture
 
 // This is laid out and read as a Picture is. One generic type could serve for both, but its claims
-// would then be proved for a sample type, and couldn't show that `at` stays in range.
+// would then be proved for a sample type, and couldn't show that `at` stays in range. So each
+// method is declared twice, with its claims, and calls what the two share.
 pub type PresentPicture { pub readonly area: Area, pub readonly states: List<PresentState> }
   claim @states.size == @area.width() * @area.height()
 
@@ -32,8 +33,7 @@ pub fn PresentPicture.to_png(self) -> List<u8> {
   claim terminates
   claim never panics
 
-  palette = PresentState.all.map(state => state.color)
-  png.encode(@area.width(), @area.height(), palette, @states, state => Int(state))
+  png_of(@states, @area, PresentState.all, state => state.color, state => Int(state))
 }
 
 spec fn shown_at(periods: Periods, whole: Tiles, cell: Cell, settings: Settings) -> PresentState {
