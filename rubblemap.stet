@@ -15,7 +15,7 @@ import ./src/faults
 import ./src/footprint { Mark, Patch, mark_of, rasterize, times_put }
 import ./src/geometry { ends_in, runs_through }
 import ./src/grid { Beams, CutBeam, Point }
-import ./src/periods { Periods, Span }
+import ./src/tally { Span, Tally }
 import ./src/picture
 import ./src/present { Settings }
 import ./src/sensor {
@@ -88,8 +88,7 @@ pub type FloorMap {
   pub readonly cell_size: F64,
   pub readonly max_beam_cells: Size,
   shared_name: Frozen<Text>,
-  tiles: Tiles,
-  periods: Periods,
+  tally: Tally,
   // These are kept by their ids' numbers. Only `number_of` may turn a caller's id into a number.
   scans: Map<Int, Scan>,
   next_number: Int,
@@ -97,13 +96,15 @@ pub type FloorMap {
   // The counts are those of the scans that the map holds now, whatever it held before. That's
   // SPEC.md's third rule.
   claim every mark: Mark, cell: Cell {
-    @tiles.count(mark, cell) == @scans.values().count(scan => scan.mark(@cell_size, cell) == mark)
+    @tally.total.count(mark, cell)
+      == @scans.values().count(scan => scan.mark(@cell_size, cell) == mark)
   }
   // The same goes for each period, whatever breaks it had before.
-  claim @periods.breaks.is_empty() or every period in 0..=@periods.last(), mark: Mark, cell: Cell {
-    @periods.stored(period, mark, cell)
-      == times_marked(@scans.values(), @cell_size, @periods.span(period), mark, cell)
-  }
+  claim @tally.breaks.is_empty()
+    or every period in 0..=@tally.last_period(), mark: Mark, cell: Cell {
+      @tally.stored(period, mark, cell)
+        == times_marked(@scans.values(), @cell_size, @tally.span(period), mark, cell)
+    }
   claim every _, scan in @scans { is_drawable(scan.pose, scan.fan, @cell_size) }
   claim every number, _ in @scans { number < @next_number }
   claim every pub method {
@@ -169,8 +170,7 @@ pub fn FloorMap.new(cell_size: F64, name: Str = "", max_beam_cells: Size = 8192)
     cell_size,
     max_beam_cells,
     shared_name: Frozen.of(copy name),
-    tiles: Tiles(),
-    periods: Periods(),
+    tally: Tally(),
     scans: Map(),
     next_number: 0,
   }
@@ -218,8 +218,7 @@ pub fn FloorMap.add(edit self, pose: Pose, take fan: Fan) -> ScanId fails BadSca
   ends = faults.check(pose, fan, @cell_size, @max_beam_cells)
   patches = patches_of(pose, fan, @cell_size, ends)
   id = @new_id()
-  @tiles.add(patches)
-  @periods.add(fan.time, patches)
+  @tally.add(fan.time, patches)
   @scans[id.number] = Scan { pose, fan }
   id
 }
@@ -260,9 +259,8 @@ pub fn FloorMap.withdraw(edit self, id: ScanId) -> Scan fails UnknownScan {
   number = @number_of(id) else fail UnknownScan { id }
   scan = @scans.swap_remove(number) else fail UnknownScan { id }
   patches = patches_of_drawn(scan, @cell_size)
-  @tiles.remove(patches)
-  prove @periods.span(@periods.holding(scan.fan.time)).has(scan.fan.time)
-  @periods.remove(scan.fan.time, patches)
+  prove @tally.span(@tally.period_at(scan.fan.time)).has(scan.fan.time)
+  @tally.remove(scan.fan.time, patches)
   scan
 }
 
@@ -292,19 +290,17 @@ pub fn FloorMap.correct(edit self, id: ScanId, pose: Pose) fails UnknownScan | B
   number = @number_of(id) else fail UnknownScan { id }
   spec scans = @scans.values()
   edit scan = @scans.get(number) else fail UnknownScan { id }
-  proof counts_in_its_span(scans, @cell_size, @periods.span(@periods.holding(scan.fan.time)), scan)
+  proof counts_in_its_span(scans, @cell_size, @tally.span(@tally.period_at(scan.fan.time)), scan)
 
   ends = faults.check(pose, scan.fan, @cell_size, max_beam_cells: none)
 
   // Adding comes first, since that saves freeing a tile that both poses touch.
   added = patches_of(pose, scan.fan, @cell_size, ends)
-  @tiles.add(added)
-  @periods.add(scan.fan.time, added)
+  @tally.add(scan.fan.time, added)
 
   removed = patches_of_drawn(scan, @cell_size)
-  @tiles.remove(removed)
-  prove @periods.span(@periods.holding(scan.fan.time)).has(scan.fan.time)
-  @periods.remove(scan.fan.time, removed)
+  prove @tally.span(@tally.period_at(scan.fan.time)).has(scan.fan.time)
+  @tally.remove(scan.fan.time, removed)
   scan.pose = pose
 }
 
@@ -320,26 +316,27 @@ pub fn FloorMap.mark_break(edit self, time: Int) fails BadBreak {
     @breaks().has(other) == (other == time or (old self).breaks().has(other))
   }
 
-  claim identical(self, FloorMap { ..old self, periods: @periods })
+  claim identical(self, FloorMap { ..old self, tally: @tally })
+  claim identical(@tally.total, old @tally.total)
 
   if @breaks().has(time) { fail :already_marked(time) }
 
-  period = @periods.holding(time)
-  before = Span { ..@periods.span(period), until: time }
-  after = Span { ..@periods.span(period), from: time }
+  period = @tally.period_at(time)
+  before = Span { ..@tally.span(period), until: time }
+  after = Span { ..@tally.span(period), from: time }
   proof spans_add_up(@scans.values(), @cell_size, before, after)
   prove every mark: Mark, cell: Cell {
-    @periods.count(@tiles, period, mark, cell)
-      == times_marked(@scans.values(), @cell_size, @periods.span(period), mark, cell)
+    @tally.count(period, mark, cell)
+      == times_marked(@scans.values(), @cell_size, @tally.span(period), mark, cell)
   }
 
-  var kept = @periods.take_tiles(@tiles, period), moved = Tiles()
+  var kept = @tally.take_tiles(period), moved = Tiles()
   if scans_in(@scans, before) < scans_in(@scans, after) {
     move_scans(edit kept, edit moved, @scans, @cell_size, before)
-    @periods.split(time, moved, kept)
+    @tally.split(time, moved, kept)
   } else {
     move_scans(edit kept, edit moved, @scans, @cell_size, after)
-    @periods.split(time, kept, moved)
+    @tally.split(time, kept, moved)
   }
 }
 
@@ -353,24 +350,25 @@ pub fn FloorMap.remove_break(edit self, time: Int) fails BadBreak {
     @breaks().has(other) == (other != time and (old self).breaks().has(other))
   }
 
-  claim identical(self, FloorMap { ..old self, periods: @periods })
+  claim identical(self, FloorMap { ..old self, tally: @tally })
+  claim identical(@tally.total, old @tally.total)
 
   period = @breaks().find(time) else fail :not_marked(time)
   if @breaks().size == 1 {
-    @periods = Periods()
+    @tally.clear_breaks()
     return
   }
 
-  (before, after) = (@periods.span(period), @periods.span(period + 1))
+  (before, after) = (@tally.span(period), @tally.span(period + 1))
   proof spans_add_up(@scans.values(), @cell_size, before, after)
-  var earlier = @periods.take_tiles(@tiles, period)
-  var later = @periods.take_tiles(@tiles, period + 1)
+  var earlier = @tally.take_tiles(period)
+  var later = @tally.take_tiles(period + 1)
   if scans_in(@scans, before) < scans_in(@scans, after) {
     move_scans(edit earlier, edit later, @scans, @cell_size, before)
-    @periods.join(period, later)
+    @tally.join(period, later)
   } else {
     move_scans(edit later, edit earlier, @scans, @cell_size, after)
-    @periods.join(period, earlier)
+    @tally.join(period, earlier)
   }
 }
 
@@ -378,7 +376,7 @@ pub fn FloorMap.remove_break(edit self, time: Int) fails BadBreak {
 pub fn FloorMap.breaks(self) -> [Int] {
   claim every i in 1..result.size { result[i - 1] < result[i] }
 
-  @periods.breaks
+  @tally.breaks
 }
 
 fn scans_in(scans: Map<Int, Scan>, span: Span) -> Int {
@@ -456,13 +454,13 @@ pub fn FloorMap.scan(self, id: ScanId) -> read Scan? {
 pub fn FloorMap.scan_count(self) -> Size { @scans.size }
 
 // How many tiles of 64 by 64 cells hold evidence. The others aren't stored.
-pub fn FloorMap.tile_count(self) -> Size { @tiles.by_key.size }
+pub fn FloorMap.tile_count(self) -> Size { @tally.total.by_key.size }
 
 pub fn FloorMap.evidence(self, cell: Cell) -> Evidence {
   claim result.hits == @scans.values().count(scan => scan.mark(@cell_size, cell) == :hit)
   claim result.passes == @scans.values().count(scan => scan.mark(@cell_size, cell) == :pass)
 
-  @tiles.evidence(cell)
+  @tally.total.evidence(cell)
 }
 
 // Whether two times are on the same side of every break. A break's own time is after it.
@@ -481,16 +479,16 @@ pub fn FloorMap.evidence_in_period(self, cell: Cell, time: Int) -> Evidence {
     in_same_period(@breaks(), scan.fan.time, time) and scan.mark(@cell_size, cell) == :pass
   })
 
-  period = @periods.holding(time)
+  period = @tally.period_at(time)
   prove every other: Int {
-    @periods.span(period).has(other) == in_same_period(@breaks(), other, time)
+    @tally.span(period).has(other) == in_same_period(@breaks(), other, time)
   }
 
-  @periods.tiles(@tiles, period).evidence(cell)
+  @tally.tiles(period).evidence(cell)
 }
 
 // A cell's evidence in each period, oldest first.
-spec fn FloorMap.history(self, cell: Cell) -> [Evidence] { @periods.history(@tiles, cell) }
+spec fn FloorMap.history(self, cell: Cell) -> [Evidence] { @tally.history(cell) }
 
 // It's what `evidence_in_period` returns, and it adds up to exactly what `evidence` does.
 pub proof fn history_adds_up(map: FloorMap, cell: Cell) {
@@ -500,7 +498,7 @@ pub proof fn history_adds_up(map: FloorMap, cell: Cell) {
   claim every time: Int {
     map.evidence_in_period(cell, time) == history[map.breaks().count(start => start <= time)]
   } by {
-    holding_counts_breaks(map.periods, time)
+    period_at_counts_breaks(map.tally, time)
   }
 
   claim history.sum(evidence => evidence.hits) == map.evidence(cell).hits
@@ -586,7 +584,7 @@ pub fn FloorMap.present_state(
   proof periods_add_up(self, cell)
   proof last_period_counts_scans(self, cell)
   proof present.follows_totals(@history(cell), Settings { thresholds, enough_passes })
-  present.state(@periods, @tiles, cell, Settings { thresholds, enough_passes })
+  present.state(@tally, cell, Settings { thresholds, enough_passes })
 }
 
 // A team that looks for what fell neither misses a slab for a little dust, nor is sent to an old
@@ -629,7 +627,9 @@ pub proof fn order_is_ignored(a: FloorMap, b: FloorMap, thresholds: Thresholds, 
   }
 
   claim a.bounds() == b.bounds() by {
-    prove every mark: Mark, cell: Cell { a.tiles.count(mark, cell) == b.tiles.count(mark, cell) }
+    prove every mark: Mark, cell: Cell {
+      a.tally.total.count(mark, cell) == b.tally.total.count(mark, cell)
+    }
   }
 }
 
@@ -639,9 +639,9 @@ pub fn FloorMap.bounds(self) -> Area? {
     @state(cell) is :unseen or (result is some(area) and area.has(cell))
   }
 
-  claim if result is some(area) { bounds.is_tight(area, @tiles) }
+  claim if result is some(area) { bounds.is_tight(area, @tally.total) }
 
-  bounds.of(@tiles)
+  bounds.of(@tally.total)
 }
 
 // Shows an area of the map, or by default its bounds. For an empty map that's just cell (0, 0).
@@ -671,7 +671,7 @@ pub fn FloorMap.picture(
     }
   }
 
-  picture.paint(@tiles, area else @default_area(), thresholds, max_cells)
+  picture.paint(@tally.total, area else @default_area(), thresholds, max_cells)
 }
 
 // Shows the `present_state` of each cell. Its area and `max_cells` work as they do for `picture`.
@@ -698,9 +698,9 @@ pub fn FloorMap.present_picture(
     }
   }
 
-  prove every cell: Cell { @periods.add_up_to(@tiles, cell) } by { periods_add_up(self, cell) }
+  prove every cell: Cell { @tally.adds_up(cell) } by { periods_add_up(self, cell) }
   settings = Settings { thresholds, enough_passes }
-  picture.paint_present(@periods, @tiles, area else @default_area(), settings, max_cells)
+  picture.paint_present(@tally, area else @default_area(), settings, max_cells)
 }
 
 fn FloorMap.default_area(self) -> Area {

@@ -1,8 +1,8 @@
 // Decides what a cell is like now, from its evidence in each period.
 import ./grid { Cell }
-import ./periods { Periods }
+import ./tally { Tally }
 import ./states { State, Thresholds, judge }
-import ./tiles { Evidence, Tiles }
+import ./tiles { Evidence }
 
 part proofs/present
 
@@ -93,27 +93,27 @@ table show(before: State, was_dust: Bool, now: State) -> PresentState {
   _         | _    | :disputed => :disputed
 }
 
-pub fn state(periods: Periods, whole: Tiles, cell: Cell, settings: Settings) -> PresentState {
-  spec history = periods.history(whole, cell)
+pub fn state(tally: Tally, cell: Cell, settings: Settings) -> PresentState {
+  spec history = tally.history(cell)
 
   claim terminates
   claim never panics
   claim result == shown_as(history, settings)
 
   var before = State.unseen, earlier = Evidence { hits: 0, passes: 0 }
-  for period in 0..periods.last() {
+  for period in 0..tally.last_period() {
     invariant before == (verdicts(history[..period], settings).last() else State.unseen)
     invariant before is :unseen or earlier == last_seen(history[..period])
 
     prove history[..period + 1][..period] == history[..period]
-    evidence = periods.tiles(whole, period).evidence(cell)
+    evidence = tally.tiles(period).evidence(cell)
     next = verdict(before, evidence, settings)
     if next is :unseen { continue }
     before = next
     earlier = evidence
   }
 
-  now = verdict(before, periods.tiles(whole, periods.last()).evidence(cell), settings)
+  now = verdict(before, tally.tiles(tally.last_period()).evidence(cell), settings)
   show(before, is_dust(earlier, settings), now)
 }
 

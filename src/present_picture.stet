@@ -36,43 +36,42 @@ pub fn PresentPicture.to_png(self) -> List<u8> {
   png_of(@states, @area, PresentState.all, state => state.color, state => Int(state))
 }
 
-spec fn shown_at(periods: Periods, whole: Tiles, cell: Cell, settings: Settings) -> PresentState {
-  present.shown_as(periods.history(whole, cell), settings)
+spec fn shown_at(tally: Tally, cell: Cell, settings: Settings) -> PresentState {
+  present.shown_as(tally.history(cell), settings)
 }
 
 pub fn paint_present(
-  periods: Periods,
-  whole: Tiles,
+  tally: Tally,
   area: Area,
   settings: Settings,
   max_cells: Size,
 ) -> PresentPicture fails TooLarge {
-  proved require every cell: Cell { periods.add_up_to(whole, cell) }
+  proved require every cell: Cell { tally.adds_up(cell) }
   claim fails == (area.width() * area.height() > max_cells)
   claim if succeeds { result.area == area }
   claim if succeeds {
     every cell: Cell {
-      if area.has(cell) { result.at(cell) == shown_at(periods, whole, cell, settings) }
+      if area.has(cell) { result.at(cell) == shown_at(tally, cell, settings) }
     }
   }
 
   prove every cell: Cell {
-    whole.by_key.has(grid.tile_of(cell)) or shown_at(periods, whole, cell, settings) is :unseen
+    tally.total.by_key.has(grid.tile_of(cell)) or shown_at(tally, cell, settings) is :unseen
   } by {
-    present.follows_totals(periods.history(whole, cell), settings)
+    present.follows_totals(tally.history(cell), settings)
   }
 
   var cells = List.filled(cell_count(area, max_cells), PresentState.unseen)
-  for key, _ in whole.by_key {
+  for key, _ in tally.total.by_key {
     invariant every cell: Cell {
       is_done = not _rest.has(grid.tile_of(cell))
       if area.has(cell) {
         cells[index_of(area, cell)]
-          == if is_done { shown_at(periods, whole, cell, settings) } else { :unseen }
+          == if is_done { shown_at(tally, cell, settings) } else { :unseen }
       }
     }
 
-    paint_present_tile(edit cells, area, key, periods, whole, settings)
+    paint_present_tile(edit cells, area, key, tally, settings)
   }
 
   PresentPicture { area, states: cells }
@@ -82,17 +81,16 @@ fn paint_present_tile(
   edit cells: [PresentState],
   area: Area,
   key: TileKey,
-  periods: Periods,
-  whole: Tiles,
+  tally: Tally,
   settings: Settings,
 ) {
   proved require cells.size == area.width() * area.height()
-  proved require every cell: Cell { periods.add_up_to(whole, cell) }
+  proved require every cell: Cell { tally.adds_up(cell) }
   claim every cell: Cell {
     if area.has(cell) {
       cells[index_of(area, cell)]
         == if grid.tile_of(cell) == key {
-          shown_at(periods, whole, cell, settings)
+          shown_at(tally, cell, settings)
         } else {
           (old cells)[index_of(area, cell)]
         }
@@ -101,14 +99,14 @@ fn paint_present_tile(
 
   part = areas.clip(area, key) else return
   tile_left = Int(key.x) * tile_side
-  (hit, passed) = whole.seen_in(key)
-  (_, passed_now) = periods.tiles(whole, periods.last()).seen_in(key)
+  (hit, passed) = tally.total.seen_in(key)
+  (_, passed_now) = tally.tiles(tally.last_period()).seen_in(key)
   for y in Int(part.low.y)..Int(part.high.y) + 1 {
     invariant every cell: Cell {
       if area.has(cell) {
         cells[index_of(area, cell)]
           == if grid.tile_of(cell) == key and cell.y < y {
-            shown_at(periods, whole, cell, settings)
+            shown_at(tally, cell, settings)
           } else {
             (old cells)[index_of(area, cell)]
           }
@@ -120,7 +118,7 @@ fn paint_present_tile(
     for column in 0..tile_side {
       invariant every cell: Cell {
         if cell.y == y and 0 <= cell.x - tile_left < column {
-          line[cell.x - tile_left] == shown_at(periods, whole, cell, settings)
+          line[cell.x - tile_left] == shown_at(tally, cell, settings)
         }
       }
 
@@ -130,9 +128,9 @@ fn paint_present_tile(
         is_marked(hit, column, row),
         is_marked(passed, column, row),
         is_marked(passed_now, column, row),
-      ) else present.state(periods, whole, here, settings)
-      prove line[column] == shown_at(periods, whole, here, settings) by {
-        present.follows_totals(periods.history(whole, here), settings)
+      ) else present.state(tally, here, settings)
+      prove line[column] == shown_at(tally, here, settings) by {
+        present.follows_totals(tally.history(here), settings)
       }
     }
 

@@ -49,17 +49,17 @@ proof fn spans_add_up(scans: [Scan], cell_size: F64, before: Span, after: Span) 
 }
 
 proof fn history_counts_scans(map: FloorMap, cell: Cell, period: Size) {
-  require period <= map.periods.last()
+  require period <= map.tally.last_period()
 
-  spec (scans, span) = (map.scans.values(), map.periods.span(period))
+  spec (scans, span) = (map.scans.values(), map.tally.span(period))
   claim map.history(cell)[period].hits == times_marked(scans, map.cell_size, span, :hit, cell)
   claim map.history(cell)[period].passes == times_marked(scans, map.cell_size, span, :pass, cell)
 }
 
 proof fn first_periods_add_up(map: FloorMap, cell: Cell, last: Size) {
-  require last <= map.periods.last()
+  require last <= map.tally.last_period()
 
-  spec (scans, span) = (map.scans.values(), Span { ..map.periods.span(last), from: none })
+  spec (scans, span) = (map.scans.values(), Span { ..map.tally.span(last), from: none })
   spec first = map.history(cell)[..last + 1]
   claim first.sum(evidence => evidence.hits) == times_marked(scans, map.cell_size, span, :hit, cell)
   claim first.sum(evidence => evidence.passes)
@@ -68,25 +68,25 @@ proof fn first_periods_add_up(map: FloorMap, cell: Cell, last: Size) {
   history_counts_scans(map, cell, last)
   if last > 0 {
     first_periods_add_up(map, cell, last - 1)
-    before = Span { ..map.periods.span(last - 1), from: none }
-    spans_add_up(scans, map.cell_size, before, map.periods.span(last))
+    before = Span { ..map.tally.span(last - 1), from: none }
+    spans_add_up(scans, map.cell_size, before, map.tally.span(last))
   }
 }
 
 proof fn periods_add_up(map: FloorMap, cell: Cell) {
-  claim map.periods.add_up_to(map.tiles, cell)
+  claim map.tally.adds_up(cell)
 
-  first_periods_add_up(map, cell, map.periods.last())
+  first_periods_add_up(map, cell, map.tally.last_period())
 }
 
-proof fn holding_counts_breaks(periods: Periods, time: Int) {
-  spec period = periods.holding(time)
+proof fn period_at_counts_breaks(tally: Tally, time: Int) {
+  spec period = tally.period_at(time)
 
-  claim period == periods.breaks.count(start => start <= time)
+  claim period == tally.breaks.count(start => start <= time)
 }
 
 proof fn last_period_counts_scans(map: FloorMap, cell: Cell) {
-  spec now = map.history(cell)[map.periods.last()]
+  spec now = map.history(cell)[map.tally.last_period()]
 
   claim now.hits == map.scans.values().count(scan => {
     is_in_last_period(map.breaks(), scan) and scan.mark(map.cell_size, cell) == :hit
@@ -96,9 +96,10 @@ proof fn last_period_counts_scans(map: FloorMap, cell: Cell) {
     is_in_last_period(map.breaks(), scan) and scan.mark(map.cell_size, cell) == :pass
   })
 
-  history_counts_scans(map, cell, map.periods.last())
+  history_counts_scans(map, cell, map.tally.last_period())
   prove every scan in map.scans.values() {
-    map.periods.span(map.periods.last()).has(scan.fan.time) == is_in_last_period(map.breaks(), scan)
+    map.tally.span(map.tally.last_period()).has(scan.fan.time)
+      == is_in_last_period(map.breaks(), scan)
   }
 }
 
@@ -107,7 +108,7 @@ proof fn same_scans_same_history(a: FloorMap, b: FloorMap, cell: Cell) {
   require a.breaks() == b.breaks()
   claim a.history(cell) == b.history(cell)
 
-  prove every period in 0..=a.periods.last() {
+  prove every period in 0..=a.tally.last_period() {
     a.history(cell)[period] == b.history(cell)[period]
   } by {
     history_counts_scans(a, cell, period)
