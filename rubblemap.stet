@@ -24,7 +24,7 @@ import ./src/sensor {
 import ./src/states
 import ./src/tiles { Tiles }
 
-part src/proofs/rubblemap
+part src/drawing, src/terms, src/proofs/rubblemap
 
 pub type Pose = sensor.Pose
 pub type Fan = sensor.Fan
@@ -52,37 +52,6 @@ pub type ScanId { map_name: Frozen<Text>, number: Int }
 ScanId is Equal
 
 pub data Scan { pose: Pose, fan: Fan }
-
-// What a scan does to a cell, which is SPEC.md's first two rules. It leaves at most one mark, a hit
-// wins over a pass, and only beams with returns count. One from beyond the trusted range is cut
-// short there, and the cell that it ends in is neither hit by it nor cleared.
-spec fn Scan.mark(self, cell_size: F64, cell: Cell) -> Mark? {
-  opaque
-  origin = sensor.nearest_point(@pose.x, @pose.y, cell_size) else return none
-  is_hit = any end: Point {
-    has_wall_at(@pose, @fan, cell_size, end) and ends_in(origin, end, cell.x, cell.y)
-  }
-
-  is_passed = any end: Point {
-    has_wall_at(@pose, @fan, cell_size, end) and runs_through(origin, end, cell.x, cell.y)
-  }
-
-  has_untrusted_wall = any cut: CutBeam {
-    has_cut_beam(@pose, @fan, cell_size, cut) and ends_in(origin, cut.end, cell.x, cell.y)
-  }
-
-  is_passed_before_cut = any cut: CutBeam {
-    has_cut_beam(@pose, @fan, cell_size, cut) and runs_through(origin, cut.stop, cell.x, cell.y)
-  }
-
-  if is_hit { return :hit }
-  if (is_passed or is_passed_before_cut) and not has_untrusted_wall { :pass } else { none }
-}
-
-// How many of the scans in a span leave this mark on a cell.
-spec fn times_marked(scans: [Scan], cell_size: F64, span: Span, mark: Mark, cell: Cell) -> Int {
-  scans.count(scan => span.has(scan.fan.time) and scan.mark(cell_size, cell) == mark)
-}
 
 pub type FloorMap {
   pub readonly cell_size: F64,
@@ -114,16 +83,6 @@ pub type FloorMap {
   claim every pub method {
     @name() == (old self).name() and @max_beam_cells == old @max_beam_cells
   }
-
-// The evidence for a cell, without what a scan adds to it.
-spec fn FloorMap.evidence_apart_from(self, scan: Scan, cell: Cell) -> (Int, Int) {
-  mark = scan.mark(@cell_size, cell)
-  (@evidence(cell).hits - Int(mark == :hit), @evidence(cell).passes - Int(mark == :pass))
-}
-
-spec fn FloorMap.counts(self, cell: Cell) -> (Int, Int) {
-  (@evidence(cell).hits, @evidence(cell).passes)
-}
 
 pub data BadCellSize {}
 
@@ -379,71 +338,6 @@ pub fn FloorMap.breaks(self) -> [Int] {
   @tally.breaks
 }
 
-fn scans_in(scans: Map<Int, Scan>, span: Span) -> Int {
-  scans.count((_, scan) => span.has(scan.fan.time))
-}
-
-// Takes the scans of a span out of one period's counts, and adds them to another's.
-fn move_scans(
-  edit source: Tiles,
-  edit target: Tiles,
-  scans: Map<Int, Scan>,
-  cell_size: F64,
-  span: Span,
-) {
-  proved require every _, scan in scans { is_drawable(scan.pose, scan.fan, cell_size) }
-  proved require every mark: Mark, cell: Cell {
-    moving = times_marked(scans.values(), cell_size, span, mark, cell)
-    source.count(mark, cell) >= moving and target.count(mark, cell) <= scans.size
-  }
-
-  claim every mark: Mark, cell: Cell {
-    moved = times_marked(scans.values(), cell_size, span, mark, cell)
-    source.count(mark, cell) == (old source).count(mark, cell) - moved
-      and target.count(mark, cell) == (old target).count(mark, cell) + moved
-  }
-
-  for done in 0..scans.size {
-    invariant every mark: Mark, cell: Cell {
-      moved = times_marked(scans.values()[..done], cell_size, span, mark, cell)
-      source.count(mark, cell) == (old source).count(mark, cell) - moved
-        and target.count(mark, cell) == (old target).count(mark, cell) + moved
-    }
-
-    scan = scans.value_at(done)
-    proof one_more_scan(scans.values(), cell_size, span, done)
-    if not span.has(scan.fan.time) { continue }
-    patches = patches_of_drawn(scan, cell_size)
-    source.remove(patches)
-    target.add(patches)
-  }
-}
-
-fn patches_of(pose: Pose, fan: Fan, cell_size: F64, take ends: Projection) -> List<Patch> {
-  proved require is_drawable(pose, fan, cell_size) and ends.has_ends_of(pose, fan, cell_size)
-  claim are_marks_of(result, Scan { pose, fan }, cell_size)
-
-  beams = aim(pose, fan, cell_size, ends)
-  proof beams_mark_as_their_scan(beams, Scan { pose, fan }, cell_size)
-  rasterize(beams)
-}
-
-spec fn are_marks_of(patches: [Patch], scan: Scan, cell_size: F64) -> Bool {
-  every mark: Mark, cell: Cell {
-    times_put(patches, mark, cell) == Int(scan.mark(cell_size, cell) == mark)
-  }
-}
-
-// A scan's patches would usually take more room than its readings, so they aren't kept. They come
-// out the same, as they depend on nothing but the scan and the cell size.
-fn patches_of_drawn(scan: Scan, cell_size: F64) -> List<Patch> {
-  proved require is_drawable(scan.pose, scan.fan, cell_size)
-  claim are_marks_of(result, scan, cell_size)
-
-  ends = sensor.project(scan.pose, scan.fan, cell_size, scan.fan.ranges)
-  patches_of(scan.pose, scan.fan, cell_size, ends)
-}
-
 // Returns a scan as it's now drawn, or none if it isn't in the map.
 pub fn FloorMap.scan(self, id: ScanId) -> read Scan? {
   claim if id.map_name.value != @name() { result is none }
@@ -461,11 +355,6 @@ pub fn FloorMap.evidence(self, cell: Cell) -> Evidence {
   claim result.passes == @scans.values().count(scan => scan.mark(@cell_size, cell) == :pass)
 
   @tally.total.evidence(cell)
-}
-
-// Whether two times are on the same side of every break. A break's own time is after it.
-spec fn in_same_period(breaks: [Int], a: Int, b: Int) -> Bool {
-  every start in breaks { (a >= start) == (b >= start) }
 }
 
 // Returns a cell's counts in the period that holds a time.
@@ -486,9 +375,6 @@ pub fn FloorMap.evidence_in_period(self, cell: Cell, time: Int) -> Evidence {
 
   @tally.tiles(period).evidence(cell)
 }
-
-// A cell's evidence in each period, oldest first.
-spec fn FloorMap.history(self, cell: Cell) -> [Evidence] { @tally.history(cell) }
 
 // It's what `evidence_in_period` returns, and it adds up to exactly what `evidence` does.
 pub proof fn history_adds_up(map: FloorMap, cell: Cell) {
@@ -537,10 +423,6 @@ pub fn FloorMap.state(self, cell: Cell, thresholds: Thresholds = Thresholds {}) 
   claim (result is :unseen) == not (is_hit or is_passed)
 
   states.judge(@evidence(cell), thresholds)
-}
-
-spec fn is_in_last_period(breaks: [Int], scan: Scan) -> Bool {
-  every start in breaks { scan.fan.time >= start }
 }
 
 // Returns what a cell is like now: whether it fell, was cleared or hasn't been checked since the
@@ -654,20 +536,20 @@ pub fn FloorMap.picture(
   thresholds: Thresholds = Thresholds {},
   max_cells: Size = 1 << 30,
 ) -> Picture fails TooLarge {
-  spec whole = area else @bounds() else Area { low: Cell { x: 0, y: 0 }, high: Cell { x: 0, y: 0 } }
+  spec shown = @area_shown(area)
 
   claim terminates
   claim never panics
-  claim fails == (whole.width() * whole.height() > max_cells)
+  claim fails == (shown.width() * shown.height() > max_cells)
   claim if succeeds {
-    result.area == whole and every cell: Cell {
-      result.at(cell) == if whole.has(cell) { some(@state(cell, thresholds)) } else { none }
+    result.area == shown and every cell: Cell {
+      result.at(cell) == if shown.has(cell) { some(@state(cell, thresholds)) } else { none }
     }
   }
 
   claim if succeeds {
     every cell: Cell {
-      if whole.has(cell) { result.at(cell) == states.judge(@evidence(cell), thresholds) }
+      if shown.has(cell) { result.at(cell) == states.judge(@evidence(cell), thresholds) }
     }
   }
 
@@ -682,15 +564,15 @@ pub fn FloorMap.present_picture(
   max_cells: Size = 1 << 30,
   enough_passes: Size = 3,
 ) -> PresentPicture fails TooLarge {
-  spec whole = area else @bounds() else Area { low: Cell { x: 0, y: 0 }, high: Cell { x: 0, y: 0 } }
+  spec shown = @area_shown(area)
 
   claim terminates
   claim never panics
-  claim fails == (whole.width() * whole.height() > max_cells)
+  claim fails == (shown.width() * shown.height() > max_cells)
   claim if succeeds {
-    result.area == whole and every cell: Cell {
+    result.area == shown and every cell: Cell {
       result.at(cell)
-        == if whole.has(cell) {
+        == if shown.has(cell) {
           some(@present_state(cell, thresholds, enough_passes))
         } else {
           none
