@@ -1,5 +1,6 @@
 // Laws about several calls, each as a function that makes them. They're stated in terms of the
-// counts that a user sees, and not of the package's own account of what a scan marks.
+// counts that a user sees, and not of the package's own account of what a scan marks. A law that
+// has to see inside a map goes in src/lemmas.stet, and a claim about one call goes on that call.
 //
 // This file is only here for its proofs, and the package's users can't import it.
 import ./rubblemap {

@@ -2,6 +2,9 @@
 //
 // Each cell counts the scans that found a wall in it and the scans that saw through it. Positions
 // and distances are in meters, or in any other one unit, and angles are in radians.
+//
+// This file has the calls, each with its claims, whose terms are defined in src/terms.stet. Laws
+// about several calls are in proved.stet, or in src/lemmas.stet if they have to see inside a map.
 
 pub module
 
@@ -15,16 +18,16 @@ import ./src/faults
 import ./src/footprint { Mark, Patch, mark_of, rasterize, times_put }
 import ./src/geometry { ends_in, runs_through }
 import ./src/grid { Beams, CutBeam, Point }
-import ./src/tally { Span, Tally }
 import ./src/picture
 import ./src/present { Settings }
 import ./src/sensor {
   Projection, aim, has_cut_beam, has_wall_at, is_drawable, is_drawable_ignoring_trust,
 }
 import ./src/states
+import ./src/tally { Span, Tally }
 import ./src/tiles { Tiles }
 
-part src/drawing, src/terms, src/proofs/rubblemap
+part src/drawing, src/lemmas, src/terms, src/proofs/rubblemap
 
 pub type Pose = sensor.Pose
 pub type Fan = sensor.Fan
@@ -376,23 +379,6 @@ pub fn FloorMap.evidence_in_period(self, cell: Cell, time: Int) -> Evidence {
   @tally.tiles(period).evidence(cell)
 }
 
-// It's what `evidence_in_period` returns, and it adds up to exactly what `evidence` does.
-pub proof fn history_adds_up(map: FloorMap, cell: Cell) {
-  spec history = map.history(cell)
-
-  claim history.size == map.breaks().size + 1
-  claim every time: Int {
-    map.evidence_in_period(cell, time) == history[map.breaks().count(start => start <= time)]
-  } by {
-    period_at_counts_breaks(map.tally, time)
-  }
-
-  claim history.sum(evidence => evidence.hits) == map.evidence(cell).hits
-  claim history.sum(evidence => evidence.passes) == map.evidence(cell).passes
-
-  periods_add_up(map, cell)
-}
-
 // Returns the cell that holds a position, or none if that's off the grid or isn't a number.
 pub fn FloorMap.cell_at(self, x: F64, y: F64) -> Cell? {
   spec nearest = sensor.nearest_point(x, y, @cell_size)
@@ -413,6 +399,7 @@ pub fn FloorMap.state(self, cell: Cell, thresholds: Thresholds = Thresholds {}) 
   spec is_passed = @scans.values().any(scan => scan.mark(@cell_size, cell) == :pass)
 
   claim never panics
+  claim result == states.judge(@evidence(cell), thresholds)
 
   // Nobody is sent where no scan in the map has seen through, or by default where a trusted reading
   // found a wall.
@@ -469,52 +456,6 @@ pub fn FloorMap.present_state(
   present.state(@tally, cell, Settings { thresholds, enough_passes })
 }
 
-// A team that looks for what fell neither misses a slab for a little dust, nor is sent to an old
-// wall. `period` is the latest that saw the cell before the last break.
-pub proof fn new_walls_are_told_from_old(
-  map: FloorMap,
-  cell: Cell,
-  period: Size,
-  thresholds: Thresholds,
-  enough: Size,
-) {
-  spec history = map.history(cell)
-  spec last = map.breaks().size
-
-  require period < last and history[period].hits + history[period].passes > 0
-  require every later in period + 1..last { history[later].hits + history[later].passes == 0 }
-
-  spec (hits, passes) = (history[period].hits, history[period].passes)
-  spec is_fallen = map.present_state(cell, thresholds, enough) is :fallen
-
-  // If 19 scans in 20 saw through it, whatever blocks it now has fallen.
-  claim if passes >= 19 * hits and passes >= enough and thresholds.blocked_from > 5 {
-    is_fallen == (states.judge(history[last], thresholds) is :blocked)
-  }
-
-  // If fewer did, nothing has, unless the caller's own thresholds call that open.
-  claim if passes < 19 * hits and is_fallen { states.judge(history[period], thresholds) is :open }
-
-  present.fallen_follows_last_seen(history, period, Settings { thresholds, enough_passes: enough })
-}
-
-// Two maps that hold the same scans and breaks show the same, however each came by them.
-pub proof fn order_is_ignored(a: FloorMap, b: FloorMap, thresholds: Thresholds, enough: Size) {
-  require identical(a.cell_size, b.cell_size) and is_permutation(a.scans.values(), b.scans.values())
-  require a.breaks() == b.breaks()
-  claim every cell: Cell {
-    a.present_state(cell, thresholds, enough) == b.present_state(cell, thresholds, enough)
-  } by {
-    same_scans_same_history(a, b, cell)
-  }
-
-  claim a.bounds() == b.bounds() by {
-    prove every mark: Mark, cell: Cell {
-      a.tally.total.count(mark, cell) == b.tally.total.count(mark, cell)
-    }
-  }
-}
-
 // Returns the smallest area that holds every cell that's been seen, or none if there are none.
 pub fn FloorMap.bounds(self) -> Area? {
   claim every cell: Cell {
@@ -544,12 +485,6 @@ pub fn FloorMap.picture(
   claim if succeeds {
     result.area == shown and every cell: Cell {
       result.at(cell) == if shown.has(cell) { some(@state(cell, thresholds)) } else { none }
-    }
-  }
-
-  claim if succeeds {
-    every cell: Cell {
-      if shown.has(cell) { result.at(cell) == states.judge(@evidence(cell), thresholds) }
     }
   }
 

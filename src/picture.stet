@@ -1,10 +1,10 @@
 // Shows the state of each cell in a rectangle of the map.
 import ./areas { Area }
 import ./grid { Cell, Offset, TileKey, is_marked, offset_in_tile, tile_side }
-import ./tally { Tally }
 import ./png
 import ./present { PresentState, Settings }
 import ./states { State, Thresholds, judge }
+import ./tally { Tally }
 import ./tiles { Evidence, Tile, Tiles }
 
 part present_picture, proofs/picture

@@ -1,7 +1,7 @@
 // Decides what a cell is like now, from its evidence in each period.
 import ./grid { Cell }
-import ./tally { Tally }
 import ./states { State, Thresholds, judge }
+import ./tally { Tally }
 import ./tiles { Evidence }
 
 part proofs/present
