@@ -8,7 +8,7 @@ import ./rubblemap {
 }
 import ./src/geometry { ends_in, runs_through }
 import ./src/grid { CutBeam, Point }
-import ./src/sensor { has_cut_beam, has_return_at, has_wall_at, nearest_point }
+import ./src/sensor { has_cut_beam, has_return_at, has_trusted_return_at, nearest_point }
 
 spec fn have_same_counts(a: FloorMap, b: FloorMap) -> Bool {
   every cell: Cell { a.evidence(cell) == b.evidence(cell) }
@@ -58,7 +58,7 @@ pub fn add_with_one_lost_beam(
   spec size = a.cell_size
 
   prove every end: Point {
-    has_wall_at(pose, fan, size, end) == has_wall_at(pose, other, size, end)
+    has_trusted_return_at(pose, fan, size, end) == has_trusted_return_at(pose, other, size, end)
   }
 
   prove every cut: CutBeam {
@@ -88,7 +88,7 @@ pub fn add_with_one_far_reading(
   spec size = a.cell_size
 
   prove every end: Point {
-    has_wall_at(pose, fan, size, end) == has_wall_at(pose, other, size, end)
+    has_trusted_return_at(pose, fan, size, end) == has_trusted_return_at(pose, other, size, end)
   }
 
   _ = a.add(pose, fan)
@@ -96,7 +96,7 @@ pub fn add_with_one_far_reading(
 }
 
 // Whether any of a scan's returns, trusted or not, ends in a cell.
-spec fn finds_wall_in(pose: Pose, fan: Fan, cell_size: F64, cell: Cell) -> Bool {
+spec fn has_return_in(pose: Pose, fan: Fan, cell_size: F64, cell: Cell) -> Bool {
   nearest_point(pose.x, pose.y, cell_size) is some(origin) and any end: Point {
     has_return_at(pose, fan, cell_size, end) and ends_in(origin, end, cell.x, cell.y)
   }
@@ -109,15 +109,15 @@ spec fn crosses(pose: Pose, fan: Fan, cell_size: F64, cell: Cell) -> Bool {
   }
 }
 
-// Whatever its trusted range, a scan never clears a cell in which it found a wall.
+// Whatever its trusted range, a scan never clears a cell in which one of its returns ends.
 pub fn add_near_a_wall(edit map: FloorMap, pose: Pose, fan: Fan) {
   claim every cell: Cell {
-    if finds_wall_in(pose, fan, map.cell_size, cell) {
+    if has_return_in(pose, fan, map.cell_size, cell) {
       map.evidence(cell).passes == (old map).evidence(cell).passes
     }
   }
 
-  proof sensor.returns_are_walls_or_cut(pose, fan, map.cell_size)
+  proof sensor.returns_are_trusted_or_cut(pose, fan, map.cell_size)
   _ = map.add(pose, fan)
 }
 
@@ -127,7 +127,7 @@ pub fn add_with_no_trusted_range(edit map: FloorMap, pose: Pose, given: Fan) {
 
   claim if succeeds {
     every cell: Cell {
-      is_hit = finds_wall_in(pose, given, size, cell)
+      is_hit = has_return_in(pose, given, size, cell)
       is_passed = crosses(pose, given, size, cell) and not is_hit
       map.evidence(cell).hits == (old map).evidence(cell).hits + Int(is_hit)
         and map.evidence(cell).passes == (old map).evidence(cell).passes + Int(is_passed)
@@ -136,7 +136,7 @@ pub fn add_with_no_trusted_range(edit map: FloorMap, pose: Pose, given: Fan) {
 
   fan = without_trusted_range(given)
   prove every end: Point {
-    has_wall_at(pose, fan, size, end) == has_return_at(pose, given, size, end)
+    has_trusted_return_at(pose, fan, size, end) == has_return_at(pose, given, size, end)
   }
 
   prove every cut: CutBeam { not has_cut_beam(pose, fan, size, cut) }

@@ -21,7 +21,7 @@ import ./src/grid { Beams, CutBeam, Point }
 import ./src/picture
 import ./src/present { Settings }
 import ./src/sensor {
-  Projection, aim, has_cut_beam, has_wall_at, is_drawable, is_drawable_ignoring_trust,
+  Projection, aim, has_cut_beam, has_trusted_return_at, is_drawable, is_drawable_ignoring_trust,
 }
 import ./src/states
 import ./src/tally { Span, Tally }

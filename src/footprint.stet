@@ -77,11 +77,11 @@ pub fn rasterize(beams: Beams) -> List<Patch> {
     sketch.mark_path(origin, end)
   }
 
-  spec whole = sketch
+  spec trusted_only = sketch
   for done, beam in beams.cut {
     invariant every cell: Cell {
       sketch.has_pass(cell)
-        == (whole.has_pass(cell)
+        == (trusted_only.has_pass(cell)
           or any i in 0..done { runs_through(origin, beams.cut[i].stop, cell.x, cell.y) })
     }
 
@@ -91,7 +91,7 @@ pub fn rasterize(beams: Beams) -> List<Patch> {
   // This comes last, so that no other beam can clear the cell again.
   spec drawn = sketch
   for done, beam in beams.cut {
-    invariant every cell: Cell { sketch.has(:hits, cell) == whole.has(:hits, cell) }
+    invariant every cell: Cell { sketch.has(:hits, cell) == trusted_only.has(:hits, cell) }
     invariant every cell: Cell {
       sketch.has_pass(cell)
         == (drawn.has_pass(cell)
@@ -101,7 +101,7 @@ pub fn rasterize(beams: Beams) -> List<Patch> {
     sketch.erase_pass(hit_cell(origin, beam.end))
   }
 
-  patches_of(sketch)
+  sketch.to_patches()
 }
 
 inline fn Sketch.mark_path(edit self, origin: Point, end: Point) {
@@ -116,7 +116,6 @@ inline fn Sketch.mark_path(edit self, origin: Point, end: Point) {
       runs_through(swapped(origin), swapped(end), cell.y, cell.x)
         == runs_through(origin, end, cell.x, cell.y)
     } by {
-      // Swapping x and y doesn't change which cells a beam runs through.
       geometry.is_symmetric(origin, end, cell.x, cell.y)
     }
 
@@ -126,23 +125,21 @@ inline fn Sketch.mark_path(edit self, origin: Point, end: Point) {
   }
 }
 
-inline fn patches_of(sketch: Sketch) -> List<Patch> {
-  claim every mark: Mark, cell: Cell {
-    times_put(result, mark, cell) == Int(sketch.shows(mark, cell))
-  }
+inline fn Sketch.to_patches(self) -> List<Patch> {
+  claim every mark: Mark, cell: Cell { times_put(result, mark, cell) == Int(@shows(mark, cell)) }
 
   var patches = List<Patch>()
-  patches.reserve(sketch.tiles.size)
-  for tile, marks in sketch.tiles {
+  patches.reserve(@tiles.size)
+  for tile, marks in @tiles {
     invariant every mark: Mark, cell: Cell {
       times_put(patches, mark, cell)
-        == Int(not _rest.has(grid.tile_of(cell)) and sketch.shows(mark, cell))
+        == Int(not _rest.has(grid.tile_of(cell)) and @shows(mark, cell))
     }
 
     passes = passes_without_hits(marks)
     prove every mark: Mark, cell: Cell {
       if grid.tile_of(cell) == tile {
-        sketch.shows(mark, cell) == has_cell(if mark is :hit { marks.hits } else { passes }, cell)
+        @shows(mark, cell) == has_cell(if mark is :hit { marks.hits } else { passes }, cell)
       }
     }
 

@@ -40,7 +40,8 @@ pub inline fn Pen.new(a: Point, b: Point) -> Pen {
   prove every column: i32, row: i32 {
     line.has(column, mirrored(row, mirror)) == runs_through(a, b, column, row)
   } by {
-    // A beam runs through the same cells from either end.
+    // A beam runs through the same cells from either end, and its mirror image runs through their
+    // mirror images.
     geometry.is_symmetric(a, b, column, row)
     line_has_its_cells(line, column, mirrored(row, mirror))
   }

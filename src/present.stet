@@ -25,13 +25,13 @@ pub spec fn verdicts(history: [Evidence], settings: Settings) -> [State] {
   claim every verdict in result { verdict is not :unseen }
 
   evidence = history.last() else return []
-  before = verdicts(history[..history.size - 1], settings)
-  if evidence.hits + evidence.passes == 0 { return before }
+  so_far = verdicts(history[..history.size - 1], settings)
+  if evidence.hits + evidence.passes == 0 { return so_far }
 
   own = judge(evidence, settings.thresholds)
-  was_wall = before.last() is some(:blocked | :disputed)
+  was_wall = so_far.last() is some(:blocked | :disputed)
   is_doubted = own is :open and was_wall and evidence.passes < settings.enough_passes
-  before + [if is_doubted { State.disputed } else { own }]
+  so_far + [if is_doubted { State.disputed } else { own }]
 }
 
 // The counts that gave the latest verdict.
@@ -44,43 +44,47 @@ pub spec fn last_seen(history: [Evidence]) -> Evidence? {
   }
 }
 
-// The table in README.md, in which the first row that fits wins.
+// The table of present states in README.md, in which the first row that fits wins. It has its own
+// 5%, so that a slip in `max_dust_percent` would break a proof.
 pub spec fn shown_as(history: [Evidence], settings: Settings) -> PresentState {
   opaque
 
   all = verdicts(history, settings)
   latest = all.last() else return :unseen
-  before = all.get(all.size - 2)
+  verdict_before = all.get(all.size - 2)
   is_from_last_period = history.last() is some(evidence) and evidence.hits + evidence.passes > 0
-  was_dusty = before == :disputed
-    and last_seen(history[..history.size - 1]) is some(earlier)
-    and 100 * earlier.hits <= 5 * (earlier.hits + earlier.passes)
-    and earlier.passes >= settings.enough_passes
+  was_dusty = verdict_before == :disputed
+    and last_seen(history[..history.size - 1]) is some(counts_before)
+    and 100 * counts_before.hits <= 5 * (counts_before.hits + counts_before.passes)
+    and counts_before.passes >= settings.enough_passes
 
   if latest is :open and not is_from_last_period { return :unchecked }
-  if is_from_last_period and latest is :blocked and (before == :open or was_dusty) {
+  if is_from_last_period and latest is :blocked and (verdict_before == :open or was_dusty) {
     return :fallen
   }
 
-  if is_from_last_period and latest is :open and before == :blocked { return :cleared }
+  if is_from_last_period and latest is :open and verdict_before == :blocked { return :cleared }
   if latest is :open { :open } else if latest is :blocked { :blocked } else { :disputed }
 }
 
 // Here and below, :unseen stands for no verdict.
-fn verdict(before: State, evidence: Evidence, settings: Settings) -> State {
+fn verdict(verdict_before: State, evidence: Evidence, settings: Settings) -> State {
   state = judge(evidence, settings.thresholds)
-  is_stray = before is :blocked | :disputed and evidence.passes < settings.enough_passes
+  is_stray = verdict_before is :blocked | :disputed and evidence.passes < settings.enough_passes
   if state is :open and is_stray { :disputed } else { state }
 }
 
-// Whether a period's hits were rare enough to be echoes from dust, which is 5% at most.
+// Hits may be echoes from dust if they're at most this share of the scans that saw a cell.
+const max_dust_percent = 5
+
 fn is_dust(evidence: Evidence, settings: Settings) -> Bool {
-  19 * evidence.hits <= evidence.passes and evidence.passes >= settings.enough_passes
+  Evidence { hits, passes } = evidence
+  100 * hits <= max_dust_percent * (hits + passes) and passes >= settings.enough_passes
 }
 
-// `now` is the last period's verdict, and `before` is the latest of the others. `was_dust` is about
-// the period that gave `before`.
-table show(before: State, was_dust: Bool, now: State) -> PresentState {
+// `now` is the last period's verdict, and `verdict_before` is the latest of the others. `was_dust`
+// is about the period that gave `verdict_before`.
+table show(verdict_before: State, was_dust: Bool, now: State) -> PresentState {
   :unseen   | _    | :unseen   => :unseen
   :open     | _    | :unseen   => :unchecked
   :blocked  | _    | :unseen   => :blocked
@@ -100,21 +104,21 @@ pub fn state(tally: Tally, cell: Cell, settings: Settings) -> PresentState {
   claim never panics
   claim result == shown_as(history, settings)
 
-  var before = State.unseen, earlier = Evidence { hits: 0, passes: 0 }
+  var verdict_before = State.unseen, counts_before = Evidence { hits: 0, passes: 0 }
   for period in 0..tally.last_period() {
-    invariant before == (verdicts(history[..period], settings).last() else State.unseen)
-    invariant before is :unseen or earlier == last_seen(history[..period])
+    invariant verdict_before == (verdicts(history[..period], settings).last() else State.unseen)
+    invariant verdict_before is :unseen or counts_before == last_seen(history[..period])
 
     prove history[..period + 1][..period] == history[..period]
     evidence = tally.tiles(period).evidence(cell)
-    next = verdict(before, evidence, settings)
+    next = verdict(verdict_before, evidence, settings)
     if next is :unseen { continue }
-    before = next
-    earlier = evidence
+    verdict_before = next
+    counts_before = evidence
   }
 
-  now = verdict(before, tally.tiles(tally.last_period()).evidence(cell), settings)
-  show(before, is_dust(earlier, settings), now)
+  now = verdict(verdict_before, tally.tiles(tally.last_period()).evidence(cell), settings)
+  show(verdict_before, is_dust(counts_before, settings), now)
 }
 
 // Only a cell with both kinds of evidence needs its periods read, and most are far from any wall.

@@ -100,7 +100,7 @@ pub spec fn has_return_at(pose: Pose, fan: Fan, cell_size: F64, end: Point) -> B
 }
 
 // Whether one that came back from within the trusted range does.
-pub spec fn has_wall_at(pose: Pose, fan: Fan, cell_size: F64, end: Point) -> Bool {
+pub spec fn has_trusted_return_at(pose: Pose, fan: Fan, cell_size: F64, end: Point) -> Bool {
   opaque
   any beam, range in fan.ranges {
     fan.is_return(range)
@@ -179,7 +179,7 @@ pub fn aim(pose: Pose, fan: Fan, cell_size: F64, take ends: Projection) -> Beams
   proved require is_drawable(pose, fan, cell_size) and ends.has_ends_of(pose, fan, cell_size)
   claim nearest_point(pose.x, pose.y, cell_size) == result.origin
   claim every end: Point {
-    result.ends.has(end) == has_wall_at(pose, fan, cell_size, end)
+    result.ends.has(end) == has_trusted_return_at(pose, fan, cell_size, end)
   }
 
   claim every cut: CutBeam {

@@ -10,14 +10,14 @@ spec fn Scan.mark(self, cell_size: F64, cell: Cell) -> Mark? {
   opaque
   origin = sensor.nearest_point(@pose.x, @pose.y, cell_size) else return none
   is_hit = any end: Point {
-    has_wall_at(@pose, @fan, cell_size, end) and ends_in(origin, end, cell.x, cell.y)
+    has_trusted_return_at(@pose, @fan, cell_size, end) and ends_in(origin, end, cell.x, cell.y)
   }
 
   is_passed = any end: Point {
-    has_wall_at(@pose, @fan, cell_size, end) and runs_through(origin, end, cell.x, cell.y)
+    has_trusted_return_at(@pose, @fan, cell_size, end) and runs_through(origin, end, cell.x, cell.y)
   }
 
-  has_untrusted_wall = any cut: CutBeam {
+  has_untrusted_return = any cut: CutBeam {
     has_cut_beam(@pose, @fan, cell_size, cut) and ends_in(origin, cut.end, cell.x, cell.y)
   }
 
@@ -26,7 +26,7 @@ spec fn Scan.mark(self, cell_size: F64, cell: Cell) -> Mark? {
   }
 
   if is_hit { return :hit }
-  if (is_passed or is_passed_before_cut) and not has_untrusted_wall { :pass } else { none }
+  if (is_passed or is_passed_before_cut) and not has_untrusted_return { :pass } else { none }
 }
 
 // How many of the scans in a span leave this mark on a cell.

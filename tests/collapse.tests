@@ -174,7 +174,7 @@ test "the present picture has the other's default area and limit" {
   expect map.picture(max_cells: 6) fails TooLarge { area, max_cells: 6 } and area == corridor
 }
 
-test "the four old colors stay, and no two colors are close" {
+test "a state has the same color in both pictures, and no two colors are close" {
   for state in State.all {
     expect PresentState.from_name(state.name)?.color == state.color
   }

@@ -75,7 +75,8 @@ pub fn History.periods(self) -> List<Map<Pair, Evidence>> {
 
 pub fn History.period_of(self, time: Int) -> Int { @breaks.keys().count(start => start <= time) }
 
-// Follows the ticket's words, with a list of verdicts and the period that gave each.
+// Follows README.md's rules for the present view, with a list of verdicts and the period that gave
+// each.
 pub fn present_state_of(
   periods: [Map<Pair, Evidence>],
   cell: Pair,
@@ -94,14 +95,14 @@ pub fn present_state_of(
 
   latest = verdicts.last() else return :unseen
   is_recent = latest_period == periods.size - 1
-  before = verdicts.get(verdicts.size - 2)
+  verdict_before = verdicts.get(verdicts.size - 2)
   if latest is :open and not is_recent { return :unchecked }
-  if is_recent and latest is :blocked and before == :open { return :fallen }
-  if is_recent and latest is :blocked and before == :disputed {
+  if is_recent and latest is :blocked and verdict_before == :open { return :fallen }
+  if is_recent and latest is :blocked and verdict_before == :disputed {
     Evidence { hits, passes } = periods.filter_map(counts => counts.get(cell))[verdicts.size - 2]
     if 100.0 * F64(hits) / F64(hits + passes) <= 5.0 and passes >= enough { return :fallen }
   }
 
-  if is_recent and latest is :open and before == :blocked { return :cleared }
+  if is_recent and latest is :open and verdict_before == :blocked { return :cleared }
   PresentState.from_name(latest.name) else panic("each verdict can be shown")
 }

@@ -50,15 +50,17 @@ pub proof fn fallen_follows_last_seen(history: [Evidence], period: Size, setting
   require period < last and history[period].hits + history[period].passes > 0
   require every later in period + 1..last { history[later].hits + history[later].passes == 0 }
 
-  spec (earlier, thresholds) = (history[period], settings.thresholds)
-  spec is_clear = earlier.passes >= 19 * earlier.hits
+  spec (counts_before, thresholds) = (history[period], settings.thresholds)
+  spec is_clear = counts_before.passes >= 19 * counts_before.hits
   spec is_fallen = shown_as(history, settings) is :fallen
 
-  claim if is_clear and earlier.passes >= settings.enough_passes and thresholds.blocked_from > 5 {
+  claim if is_clear
+      and counts_before.passes >= settings.enough_passes
+      and thresholds.blocked_from > 5 {
     is_fallen == (judge(history[last], thresholds) is :blocked)
   }
 
-  claim if not is_clear and is_fallen { judge(earlier, thresholds) is :open }
+  claim if not is_clear and is_fallen { judge(counts_before, thresholds) is :open }
 
   unseen_periods_are_skipped(history[..last], period, settings)
 }

@@ -6,7 +6,7 @@ proof fn beams_mark_as_their_scan(beams: Beams, scan: Scan, cell_size: F64) {
 
   require sensor.nearest_point(pose.x, pose.y, cell_size) == beams.origin
   require every end: Point {
-    beams.ends.has(end) == has_wall_at(pose, fan, cell_size, end)
+    beams.ends.has(end) == has_trusted_return_at(pose, fan, cell_size, end)
   }
 
   require every cut: CutBeam {

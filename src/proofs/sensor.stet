@@ -56,11 +56,11 @@ proof fn stops_on_grid(pose: Pose, fan: Fan, cell_size: F64, beam: Int) {
 }
 
 // So no return of a drawable scan is left out.
-pub proof fn returns_are_walls_or_cut(pose: Pose, fan: Fan, cell_size: F64) {
+pub proof fn returns_are_trusted_or_cut(pose: Pose, fan: Fan, cell_size: F64) {
   claim if is_drawable(pose, fan, cell_size) {
     every end: Point {
       if has_return_at(pose, fan, cell_size, end) {
-        has_wall_at(pose, fan, cell_size, end)
+        has_trusted_return_at(pose, fan, cell_size, end)
           or any cut: CutBeam { has_cut_beam(pose, fan, cell_size, cut) and cut.end == end }
       }
     }
