@@ -1,6 +1,6 @@
 // Shows the state of each cell in a rectangle of the map.
 import ./areas { Area }
-import ./grid { Cell, Offset, TileKey, is_marked, offset_in_tile, tile_side }
+import ./grid { Cell, Offset, TileKey, offset_in_tile, tile_side }
 import ./png
 import ./present { PresentState, Settings }
 import ./states { State, Thresholds, judge }

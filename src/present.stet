@@ -121,11 +121,10 @@ pub fn state(tally: Tally, cell: Cell, settings: Settings) -> PresentState {
   show(verdict_before, is_dust(counts_before, settings), now)
 }
 
-// Only a cell with both kinds of evidence needs its periods read, and most are far from any wall.
-pub table state_if_plain(is_hit: Bool, is_passed: Bool, is_passed_now: Bool) -> PresentState? {
+// The state of a cell that doesn't have both hits and passes, which needs no period but the last.
+pub table plain_state(is_hit: Bool, is_passed: Bool, is_passed_now: Bool) -> PresentState {
+  true  | _     | _     => :blocked
   false | false | _     => :unseen
   false | true  | false => :unchecked
   false | true  | true  => :open
-  true  | false | _     => :blocked
-  true  | true  | _     => none
 }

@@ -1,8 +1,8 @@
 // Paints the present view. It shares the clipping of tiles, the placing of rows, text and PNG with
 // the ordinary picture.
 //
-// Its loops over tiles and rows are its own. Each loop's invariant has to say what the finished
-// cells show, which differs, and only the ordinary picture's rows can be vectorized.
+// Its loops over tiles and rows are its own, since each loop's invariant has to say what the
+// finished cells show, and that differs.
 part of picture
 
 // This is laid out and read as a Picture is. One generic type could serve for both, but its claims
@@ -98,7 +98,6 @@ fn paint_present_tile(
   }
 
   part = areas.clip(area, key) else return
-  tile_left = Int(key.x) * tile_side
   (hit, passed) = tally.total.seen_in(key)
   (_, passed_now) = tally.tiles(tally.last_period()).seen_in(key)
   for y in Int(part.low.y)..Int(part.high.y) + 1 {
@@ -114,26 +113,67 @@ fn paint_present_tile(
     }
 
     row = offset_in_tile(y)
-    var line = [PresentState.unseen; tile_side]
-    for column in 0..tile_side {
-      invariant every cell: Cell {
-        if cell.y == y and 0 <= cell.x - tile_left < column {
-          line[cell.x - tile_left] == shown_at(tally, cell, settings)
-        }
-      }
-
-      here = Cell { x: i32(tile_left + column), y: i32(y) }
-      prove grid.tile_of(here) == key and offset_in_tile(here.x) == column
-      line[column] = present.state_if_plain(
-        is_marked(hit, column, row),
-        is_marked(passed, column, row),
-        is_marked(passed_now, column, row),
-      ) else present.state(tally, here, settings)
-      prove line[column] == shown_at(tally, here, settings) by {
-        present.follows_totals(tally.history(here), settings)
-      }
-    }
-
+    line = paint_present_row(tally, key, row, hit[row], passed[row], passed_now[row], settings)
     put_row(edit cells, area, part, y, line)
   }
+}
+
+// Only a cell with both kinds of evidence needs its periods read, and most are far from any wall.
+// Each word has a bit for each cell of the row. `passed_now` is for the last period alone.
+inline fn paint_present_row(
+  tally: Tally,
+  key: TileKey,
+  row: Offset,
+  hit: u64,
+  passed: u64,
+  passed_now: u64,
+  settings: Settings,
+) -> [PresentState; tile_side] {
+  proved require every cell: Cell { tally.adds_up(cell) }
+  proved require every column: Offset {
+    cell = grid.cell_in(key, column, row)
+    has_bit(hit, column) == (tally.total.count(:hit, cell) > 0)
+      and has_bit(passed, column) == (tally.total.count(:pass, cell) > 0)
+      and has_bit(passed_now, column) == (tally.count(tally.last_period(), :pass, cell) > 0)
+  }
+
+  claim every column: Offset {
+    result[column] == shown_at(tally, grid.cell_in(key, column, row), settings)
+  }
+
+  var line = [PresentState.unseen; tile_side]
+  for column in 0..tile_side {
+    invariant every done in 0..column {
+      line[done]
+        == present.plain_state(has_bit(hit, done), has_bit(passed, done), has_bit(passed_now, done))
+    }
+
+    line[column] = present.plain_state(
+      ((hit >> column) & 1) == 1,
+      ((passed >> column) & 1) == 1,
+      ((passed_now >> column) & 1) == 1,
+    )
+  }
+
+  prove every column: Offset {
+    has_bit(hit & passed, column)
+      or line[column] == shown_at(tally, grid.cell_in(key, column, row), settings)
+  } by {
+    present.follows_totals(tally.history(grid.cell_in(key, column, row)), settings)
+  }
+
+  var remaining = hit & passed
+  while remaining != 0 {
+    invariant every column: Offset {
+      has_bit(remaining, column)
+        or line[column] == shown_at(tally, grid.cell_in(key, column, row), settings)
+    }
+
+    column = remaining.trailing_zeros()
+    remaining &= remaining - 1
+    cell = Cell { x: i32(Int(key.x) * tile_side + column), y: i32(Int(key.y) * tile_side + row) }
+    line[column] = present.state(tally, cell, settings)
+  }
+
+  line
 }
