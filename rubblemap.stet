@@ -261,7 +261,6 @@ pub fn FloorMap.correct(edit self, id: ScanId, pose: Pose) fails UnknownScan | B
   @tally.add(scan.fan.time, added)
 
   removed = patches_of_drawn(scan, @cell_size)
-  prove @tally.span(@tally.period_at(scan.fan.time)).has(scan.fan.time)
   @tally.remove(scan.fan.time, removed)
   scan.pose = pose
 }

@@ -111,11 +111,11 @@ inline fn Sketch.mark_path(edit self, origin: Point, end: Point) {
   }
 
   if (end.y - origin.y).abs() > (end.x - origin.x).abs() {
-    // Swapping x and y in both a beam and a cell doesn't change whether they meet.
     prove every cell: Cell {
       runs_through(swapped(origin), swapped(end), cell.y, cell.x)
         == runs_through(origin, end, cell.x, cell.y)
     } by {
+      // Swapping x and y in both a beam and a cell doesn't change whether they meet.
       geometry.is_symmetric(origin, end, cell.x, cell.y)
     }
 

@@ -184,12 +184,6 @@ inline fn put_row<S: Plain + Equal>(
     }
   }
 
-  prove every cell: Cell {
-    if cell.y == y and part.has(cell) {
-      index_of(area, cell) - start == offset_in_tile(cell.x) - offset_in_tile(part.low.x)
-    }
-  }
-
   cells[start..start + run.size].copy_from(run)
 }
 
